@@ -1,0 +1,27 @@
+# Notes
+
+## Open questions
+SPEC.md is a brief, so these were decided here. The owner may want them otherwise.
+
+1. **What does the site look like?** The spec names no publishing system. The program reads HTML
+   pages from one site, and a catalog file says which revision each translation was made from and
+   where the site keeps revisions. A page embeds a notice with a `data-include` attribute.
+2. **Which revision of a notice did the translator see?** An old revision of a page doesn't say, and
+   assuming today's would hide every change to it. So the catalog lists it, and a translation is
+   unverified if it doesn't.
+3. **Is it a move or a changed number when two amounts trade places?** "You get £20" under *Single*
+   and "You get £30" under *Couples* may swap. Both paragraphs only moved, yet single readers now
+   get the wrong amount. The number wins: if the same wording stays under the same heading with
+   other figures or links, it's marked. Under one heading, a new order is only a move.
+4. **How do we know that the site sent the revision we asked for?** A site that ignored the request
+   and sent today's page would make every translation look up to date. So a revision has to name
+   itself in `<meta name="revision">`, or it counts as unavailable.
+
+## Rules that must always hold
+1. I'm never asked to retranslate a paragraph that only moved.
+2. If a number changed, its passage is on my list.
+3. A change to a shared notice is on the list for every page that includes it.
+4. A translation whose source revision can't be had is marked unverified, and never up to date.
+5. Changed amounts, deadlines and links come before changes in wording, and ranking loses nothing.
+6. Skipping unchanged pages never hides a change: a saved copy is used only when the site has just
+   said that it's still good.

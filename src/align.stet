@@ -2,12 +2,15 @@
 // checks each group's text, and reports any paragraph that's left out of the groups.
 import ./figures { Figure }
 import ./paragraphs { Paragraph }
+import ./resemblance
+import ./splits
 
 // Positions in each version, in the order in which their texts correspond.
-pub data Group { before: List<Size>, after: List<Size> }
+pub data Group { before: List<Size> = [], after: List<Size> = [] }
 
 // One version's paragraphs, and which of them are in a group so far.
-type Side { paragraphs: [Paragraph], is_taken: List<Bool> }
+// `renamed` gives the current name of each of its headings that was reworded.
+type Side { paragraphs: [Paragraph], is_taken: List<Bool>, renamed: Map<Text, Text> }
 
 type Aligner { before: Side, after: Side, groups: List<Group> = [] }
 
@@ -23,16 +26,37 @@ data Signature { place: List<Text>, text: Text, figures: List<Figure> }
 // The surest matches are made first. A twin in the same place comes before the same text in
 // another place, since it's the twin that readers of that section now see.
 pub fn groups(before: [Paragraph], after: [Paragraph]) -> List<Group> {
-  var aligner = Aligner { before: Side(before), after: Side(after) }
+  renamed = reworded_headings(before, after)
+  var aligner = Aligner { before: Side(before, renamed), after: Side(after, Map()) }
   for reach in Reach.all {
-    for likeness in Likeness.all { aligner.pair_equals(reach, likeness) }
+    aligner.pair_equals(reach, :content)
+    aligner.group_splits(reach, paragraph => paragraph.content.text)
+    aligner.pair_equals(reach, :pattern_and_first_figure)
+    aligner.group_splits(reach, paragraph => paragraph.pattern)
+    aligner.pair_equals(reach, :pattern)
   }
 
+  aligner.group_reworded()
   take aligner.groups
 }
 
-fn Side.new(paragraphs: [Paragraph]) -> Side {
-  Side { paragraphs, is_taken: List.filled(paragraphs.size, false) }
+// A section is still the same place after its heading is reworded.
+fn reworded_headings(before: [Paragraph], after: [Paragraph]) -> Map<Text, Text> {
+  old_names = Set.of(before.flat_map(paragraph => paragraph.headings))
+  new_names = Set.of(after.flat_map(paragraph => paragraph.headings))
+  gone = old_names.difference(new_names).keys()
+  come = new_names.difference(old_names).keys()
+
+  var renamed = Map<Text, Text>()
+  for group in resemblance.groups(gone, come) {
+    if group.before is [from] and group.after is [to] { renamed[gone[from]] = come[to] }
+  }
+
+  renamed
+}
+
+fn Side.new(paragraphs: [Paragraph], take renamed: Map<Text, Text>) -> Side {
+  Side { paragraphs, is_taken: List.filled(paragraphs.size, false), renamed }
 }
 
 fn Side.free(self) -> List<Size> {
@@ -54,30 +78,84 @@ fn Aligner.add(edit self, take group: Group) {
 fn Aligner.pair_equals(edit self, reach: Reach, likeness: Likeness) {
   var waiting = Map<Signature, Deque<Size>>()
   for at in @after.free() {
-    waiting.get_or_insert(signature(@after.paragraphs[at], reach, likeness), Deque()).push_back(at)
+    waiting.get_or_insert(@after.signature(at, reach, likeness), Deque()).push_back(at)
   }
 
   for at in @before.free() {
-    edit alike = waiting.get(signature(@before.paragraphs[at], reach, likeness)) else continue
+    edit alike = waiting.get(@before.signature(at, reach, likeness)) else continue
     partner = alike.pop_front() else continue
     @add(Group { before: [at], after: [partner] })
   }
 }
 
-fn signature(paragraph: Paragraph, reach: Reach, likeness: Likeness) -> Signature {
+fn Aligner.group_splits(edit self, reach: Reach, text_of: fn(Paragraph) -> Text) {
+  for _, pool in @pools(reach) {
+    before = pool.before.map(at => text_of(@before.paragraphs[at]))
+    after = pool.after.map(at => text_of(@after.paragraphs[at]))
+    for found in splits.groups(before, after) {
+      group = pool.select(found)
+      @add(Group { before: @before.untangled(group.before), after: @after.untangled(group.after) })
+    }
+  }
+}
+
+// The pieces of a split may move. But twins among them that changed order may have traded their
+// figures, so then the pieces are compared in page order.
+fn Side.untangled(self, positions: [Size]) -> List<Size> {
+  var latest = Map<Text, Size>()
+  for at in positions {
+    pattern = @paragraphs[at].pattern
+    if latest.get(pattern) is some(earlier) and earlier > at { return positions.sorted() }
+    latest[pattern] = at
+  }
+
+  positions
+}
+
+fn Aligner.group_reworded(edit self) {
+  pool = Group { before: @before.free(), after: @after.free() }
+  before = pool.before.map(at => @before.paragraphs[at].content.text)
+  after = pool.after.map(at => @after.paragraphs[at].content.text)
+  for found in resemblance.groups(before, after) { @add(pool.select(found)) }
+}
+
+// Returns the free paragraphs of each place.
+fn Aligner.pools(self, reach: Reach) -> Map<List<Text>, Group> {
+  var pools = Map<List<Text>, Group>()
+  for at in @before.free() {
+    pools.get_or_insert(@before.place(at, reach), Group {}).before.push(at)
+  }
+
+  for at in @after.free() {
+    pools.get_or_insert(@after.place(at, reach), Group {}).after.push(at)
+  }
+
+  pools
+}
+
+// Turns positions within this group into positions within the versions.
+fn Group.select(self, inner: Group) -> Group {
+  Group { before: inner.before.map(at => @before[at]), after: inner.after.map(at => @after[at]) }
+}
+
+fn Side.signature(self, at: Size, reach: Reach, likeness: Likeness) -> Signature {
+  paragraph = @paragraphs[at]
   (text, figures) = match likeness {
     :content => (paragraph.content.text[..], paragraph.figures[..])
     :pattern_and_first_figure => (paragraph.pattern[..], paragraph.figures.first_items(1))
     :pattern => (paragraph.pattern[..], paragraph.figures[..0])
   }
 
-  Signature { place: place(paragraph, reach), text, figures }
+  Signature { place: @place(at, reach), text, figures }
 }
 
-fn place(paragraph: Paragraph, reach: Reach) -> [Text] {
-  match reach {
-    :same_headings => paragraph.headings
-    :same_nearest_heading => paragraph.headings.last_items(1)
-    :anywhere => paragraph.headings[..0]
+fn Side.place(self, at: Size, reach: Reach) -> List<Text> {
+  headings = @paragraphs[at].headings
+  depth = match reach {
+    :same_headings => headings.size
+    :same_nearest_heading => 1
+    :anywhere => 0
   }
+
+  headings.last_items(depth).map(heading => @renamed.get(heading) else heading)
 }

@@ -89,3 +89,143 @@ test "new and removed paragraphs are ranked by what they hold" {
   expect compared("Call us.|Pay £5.|Call us.", "Call us.|Be quick.")
     == ["wording:  > Be quick.", "amount: Pay £5. > ", "wording: Call us. > "]
 }
+
+// ## Splits
+
+test "splitting or merging paragraphs changes nothing" {
+  expect compared("Get £5. Call us.", "Get £5.|Call us.").is_empty()
+  expect compared("Get £5.|Call us.", "Get £5. Call us.").is_empty()
+  expect compared("Get £5. Call us.|Be quick.", "Get £5.|Call us. Be quick.").is_empty()
+}
+
+test "the pieces of a split can move" {
+  expect compared("#A|Get £5. Wait 2 days.|#B", "#A|Wait 2 days.|#B|Get £5.").is_empty()
+}
+
+test "a number that changes during a split is marked" {
+  expect compared("Get £5. Call us.", "Get £6.|Call us.")
+    == ["amount: Get £5. Call us. > Get £6.|Call us."]
+}
+
+test "a split doesn't hide amounts that trade places" {
+  expect compared("Single. Get £2. Couple. Get £3.", "Single.|Get £3.|Couple.|Get £2.")
+    == ["amount: Single. Get £2. Couple. Get £3. > Single.|Get £3.|Couple.|Get £2."]
+  expect compared("#A|Get £2. Ask.|#B|Get £3. Ask.", "#A|Get £3.|Ask.|#B|Get £2.|Ask.")
+    == ["amount: Get £2. Ask. > Get £3.|Ask.", "amount: Get £3. Ask. > Get £2.|Ask."]
+}
+
+test "twins that are broken in new places are followed in page order" {
+  expect compared("A 0 is £0. A 1 is £0.|A 2 is £1.", "A 0 is £1.|A 1 is £0. A 2 is £1.")
+    == ["amount: A 0 is £0. A 1 is £0.|A 2 is £1. > A 0 is £1.|A 1 is £0. A 2 is £1."]
+}
+
+data Sentence { amount: u8, ended_paragraph: Bool, ends_paragraph: Bool }
+
+// Twins differ only in their figures. Other sentences each have a word of their own.
+fn sentence_text(at: Size, amount: u8, are_twins: Bool) -> Text {
+  "Part {if are_twins { "{at}" } else { "x".repeat(at + 1) }} pays £{amount}."
+}
+
+fn written(sentences: [Sentence], are_twins: Bool, is_last: fn(Sentence) -> Bool) -> Text {
+  var text = ""
+  for at, sentence in sentences {
+    if at > 0 {
+      text.add(if is_last(sentences[at - 1]) { "|" } else { " " })
+    }
+
+    text.add(sentence_text(at, sentence.amount, are_twins))
+  }
+
+  text
+}
+
+test "paragraph breaks can go anywhere, and don't hide a new amount" (
+  sentences: List<Sentence>,
+  are_twins: Bool,
+  changed: u8,
+) {
+  source = written(sentences, are_twins, it => it.ended_paragraph)
+  expect compared(source, written(sentences, are_twins, it => it.ends_paragraph)).is_empty()
+  if sentences.is_empty() { return }
+
+  var edited = copy sentences
+  at = Int(changed) % sentences.size
+  edited[at].amount +%= 1
+  found = compared(source, written(edited, are_twins, it => it.ends_paragraph))
+  new_sentence = sentence_text(at, edited[at].amount, are_twins)
+  expect found.size == 1 and found[0].starts_with("amount") and found[0].contains(new_sentence)
+}
+
+// ## Rewording
+
+test "a reworded paragraph is found, wherever it went" {
+  expect compared(
+    "Send us your claim form by post.|You get £5 for each child.|Thanks.",
+    "Thanks.|For each child, you will get £5.|Send your claim form online.",
+  )
+    == [
+      "wording: You get £5 for each child. > For each child, you will get £5.",
+      "wording: Send us your claim form by post. > Send your claim form online.",
+    ]
+}
+
+test "a paragraph that was split and reworded is one change" {
+  expect compared(
+    "You get £5 for each child. Send us the form by 5 April.",
+    "You will get £5 for each child.|Unrelated news.|Send the form by 6 April.",
+  )
+    == [
+      "deadline: You get £5 for each child. Send us the form by 5 April. > "
+        + "You will get £5 for each child.|Send the form by 6 April.",
+      "wording:  > Unrelated news.",
+    ]
+}
+
+test "a new paragraph isn't taken for a piece of one that it resembles" {
+  expect compared("Send the form by post.", "Send the form by fast post.|Send the form back.") == [
+    "wording: Send the form by post. > Send the form by fast post.",
+    "wording:  > Send the form back.",
+  ]
+}
+
+test "rewording the headings doesn't hide amounts that trade places" {
+  expect compared(
+    "#Single|Get £20.|#Couples|Get £30.",
+    "#Single people|Get £30.|#All couples|Get £20.",
+  )
+    == [
+      "wording: Single > Single people",
+      "amount: Get £20. > Get £30.",
+      "wording: Couples > All couples",
+      "amount: Get £30. > Get £20.",
+    ]
+}
+
+table Token | text: Str {
+  get       | " Get"
+  call      | " call"
+  five      | " £5"
+  six       | " £6"
+  paragraph | "|"
+  heading   | "|#"
+}
+
+fn page_of(tokens: [Token]) -> List<Paragraph> {
+  page(tokens.map(token => token.text).join("").replace("| ", "|").replace("# ", "#").trim())
+}
+
+fn times_said(word: Str, paragraphs: [Paragraph]) -> Int {
+  paragraphs.sum(paragraph => paragraph.content.text.count(word))
+}
+
+test "the changes account for every word gained or lost" (before: [Token], after: [Token]) {
+  (source, current) = (page_of(before), page_of(after))
+  found = changes(source, current)
+  for word in ["Get", "call", "£5", "£6"] {
+    reported = found.sum(change => {
+      times_said(word, change.passage.after) - times_said(word, change.passage.before)
+    })
+
+    expect reported == times_said(word, current) - times_said(word, source)
+  }
+}

@@ -1,0 +1,154 @@
+// Reads HTML into a flat list of what matters to a translator. Notices are spliced into that list
+// before it's cut into paragraphs, so a notice can be a whole section or one amount in a sentence.
+import html
+
+pub type Piece =
+  | text(Text)
+  | link(Text)   // as it's written in the page
+  | embed(Text)  // likewise
+  | open(Block)
+  | close(Block)
+
+pub type Block = plain | section | list | heading(Int) | label | row | cell
+
+// In every span, each `open` has its `close`.
+data Span { start: Size, end: Size }
+
+pub type Outline {
+  pieces: List<Piece> = [],
+  by_id: Map<Text, Span> = Map(),
+  mains: List<Span> = [],
+  // The revision that the page says it is.
+  pub readonly revision: Text? = none,
+}
+
+// Leaves out the site's menus and footers, if the page marks its main content.
+pub fn Outline.content(self) -> List<Piece> {
+  if @mains.is_empty() { return @pieces }
+  @mains.flat_map(span => copy @pieces[span.start..span.end])
+}
+
+pub fn Outline.element(self, id: Str) -> List<Piece>? {
+  span = try @by_id.get(id)
+  copy @pieces[span.start..span.end]
+}
+
+pub fn read(source: Str) -> Outline {
+  var reader = Reader {}
+  for token in html.tokenizer(source) {
+    match token {
+      :start(tag) => reader.start(tag)
+      :end(name) => reader.end(name)
+      :text(text) => reader.emit(:text(text))
+      :comment(_) => {}
+    }
+  }
+
+  reader.close_down_to(0)
+  take reader.outline
+}
+
+// An element whose end hasn't come yet.
+data Element { name: Text, id: Text?, start: Size, closing: Piece?, hides_contents: Bool }
+
+type Reader { outline: Outline = Outline {}, open: List<Element> = [] }
+
+fn Reader.is_hiding(self) -> Bool { @open.last() is some(element) and element.hides_contents }
+
+fn Reader.emit(edit self, take piece: Piece) {
+  if not @is_hiding() { @outline.pieces.push(piece) }
+}
+
+fn Reader.start(edit self, tag: html.Tag) {
+  if tag.name == "meta" and tag.get("name") == "revision" {
+    @outline.revision = tag.get("content")?.trim()
+  }
+
+  while @open.last() is some(element) and is_ended_by(element.name, tag.name) {
+    @close_down_to(@open.size - 1)
+  }
+
+  start = @outline.pieces.size
+  (opening, closing) = marks(tag.name)
+  if opening is some(piece) { @emit(piece) }
+  if tag.get(if tag.name == "iframe" { "src" } else { "href" }) is some(target)
+      and tag.name is "a" | "area" | "iframe" {
+    @emit(:link(target))
+  }
+
+  if tag.get("alt") is some(description) { @emit(:text(" {description} ")) }
+
+  // What an embedding element holds is only a stand-in for the notice.
+  notice = tag.get("data-include")
+  if notice is some(target) { @emit(:embed(target)) }
+  hides_contents =
+    @is_hiding() or notice is not none or tag.name is "script" | "style" | "template" | "title"
+
+  id = if @is_hiding() { none } else { tag.get("id") }
+  @open.push(Element { name: tag.name, id, start, closing, hides_contents })
+  if html.is_void(tag.name) or tag.is_self_closing { @close_down_to(@open.size - 1) }
+}
+
+// A stray end tag is ignored. It can't end the main content either, or the text after it would go
+// unchecked.
+fn Reader.end(edit self, name: Str) {
+  for depth, element in reverse @open {
+    if element.name == name or (is_heading(element.name) and is_heading(name)) {
+      return @close_down_to(depth)
+    }
+
+    if element.name == "main" { return }
+  }
+}
+
+fn Reader.close_down_to(edit self, depth: Size) {
+  while @open.size > depth and @open.pop() is some(element) {
+    if element.closing is some(piece) { @emit(piece) }
+    span = Span { start: element.start, end: @outline.pieces.size }
+    if element.id is some(id) and not @outline.by_id.has(id) { @outline.by_id[id] = span }
+    if element.name == "main" and not @is_hiding() and @open.all(outer => outer.name != "main") {
+      @outline.mains.push(span)
+    }
+  }
+}
+
+// HTML lets a page leave out these end tags.
+fn is_ended_by(open: Str, starting: Str) -> Bool {
+  match open {
+    "p" => block_of(starting) is not none
+    "li" => starting == "li"
+    "dt" | "dd" => starting is "dt" | "dd"
+    "td" | "th" => starting is "td" | "th" | "tr" | "tbody" | "tfoot"
+    "tr" => starting is "tr" | "tbody" | "tfoot"
+    "caption" => starting is "tr" | "thead" | "tbody"
+    else => false
+  }
+}
+
+// Returns what stands for an element's start and its end. Striking out "£20" changes what it
+// means, and so does raising the 2 of "102".
+fn marks(name: Str) -> (Piece?, Piece?) {
+  if block_of(name) is some(block) { return (:open(block), :close(block)) }
+  match name {
+    "br" => (:text(" "), none)
+    "del" | "s" | "strike" => (:text("[struck out: "), :text("]"))
+    "sup" => (:text("^"), none)
+    else => (none, none)
+  }
+}
+
+fn is_heading(name: Str) -> Bool { block_of(name) is some(:heading(_)) }
+
+fn block_of(name: Str) -> Block? {
+  match name {
+    "h1" | "h2" | "h3" | "h4" | "h5" | "h6" => :heading(Int(name[1] - '0'))
+    "article" | "aside" | "details" | "fieldset" | "nav" | "section" => :section
+    "dl" | "ol" | "table" | "ul" => :list
+    "caption" | "dt" | "legend" | "summary" => :label
+    "tr" => :row
+    "td" | "th" => :cell
+    "address" | "blockquote" | "dd" | "div" | "figcaption" | "figure" | "footer" | "form" => :plain
+    "header" | "hr" | "li" | "main" | "option" | "p" | "pre" => :plain
+    else => none
+  }
+}

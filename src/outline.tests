@@ -1,0 +1,62 @@
+// Shows blocks as brackets.
+fn shown(pieces: [Piece]) -> Text {
+  parts: List<Text> = pieces.map(piece => match piece {
+    :text(text) => text
+    :link(target) => "<{target}>"
+    :embed(target) => "@{target}"
+    :open(_) => "("
+    :close(_) => ")"
+  })
+
+  parts.join("")
+}
+
+fn content(source: Str) -> Text { shown(read(source).content()) }
+
+test "only the main content is read, if the page has one" {
+  expect content("<nav>Menu</nav><main><p>Get &pound;5</p></main><p>Legal") == "((Get £5))"
+  expect content("<title>T</title><style>p</style><p>A<script>1</script></p><!-- 2 -->") == "(A)"
+}
+
+test "links, pictures and meaningful formatting are kept" {
+  expect content(`<b>G</b>o <a href="/x">on</a><br><img alt="map">`) == "Go </x>on  map "
+  expect content("<s>£5</s> 10<sup>2</sup>") == "[struck out: £5] 10^2"
+}
+
+test "missing and stray end tags lose no text" {
+  expect content("<p>A<p>B<ul><li>C<li>D</ul>E") == "(A)(B)((C)(D))E"
+  expect content("<div><main>A</div></b>B</main>") == "(AB)"
+  expect content("<h2>A</h3>B") == "(A)B"
+  expect content("<table><tr><td>A<td>B<tr><td>C</table>") == "(((A)(B))((C)))"
+}
+
+test "a notice takes the place of what its element holds" {
+  expect content(`<div data-include="/n"><p>Loading</p></div>A`) == "(@/n)A"
+  expect content(`<span data-include="/n"/>A`) == "@/nA"
+}
+
+test "an element can be picked by its id" {
+  outline = read(`<p>A <span id="rate">£5</span></p><p id="b">B`)
+  expect outline.element("rate").map(pieces => shown(pieces)) == "£5"
+  expect outline.element("b").map(pieces => shown(pieces)) == "(B)"
+  expect outline.element("c") is none
+}
+
+test "a page can name its revision" {
+  expect read(`<meta name="revision" content="41">`).revision == "41"
+  expect read(`<meta name="author" content="41">`).revision is none
+}
+
+type Name = main | p | li | td | h2 | template | s
+
+test "blocks are balanced, however the tags are nested" (tags: [(Name, Bool)]) {
+  source = tags.map(((name, is_end)) => "<{if is_end { "/" } else { "" }}{name.name}>").join("")
+  var depth = 0
+  for piece in read(source).content() {
+    if piece is :open(_) { depth += 1 }
+    if piece is :close(_) { depth -= 1 }
+    expect depth >= 0
+  }
+
+  expect depth == 0
+}

@@ -88,7 +88,7 @@ fn Library.splice(
 fn Library.look_up(self, edition: Edition, target: Target) -> (Text, List<Piece>) {
   if not target.page.starts_with("/") { fail Unavailable { reason: "{target} isn't on the site" } }
   version = edition.version_of(target.page)
-    else fail Unavailable { reason: "the catalog has no revision for the notice {target.page}" }
+    else fail Unavailable { reason: "the catalog has no revision for {target.page}" }
   document = match @versions.get(version) else panic("notices are fetched before they're used") {
     :found(document) => document
     :missing(why) => fail Unavailable { reason: "can't get {version}: {why}" }

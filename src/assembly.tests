@@ -66,7 +66,7 @@ test "a source revision has the notices that its translator saw" {
   pages = [("/a@1", `<p data-include="/n">`), ("/n@7", "£5"), ("/n", "£6")]
   expect assembled(pages, :source(Map.of_pairs([("/a", "1"), ("/n", "7")]))) == ["£5 @/n"]
   expect assembled(pages, :source(Map.of_pairs([("/a", "1")])))
-    == ["the catalog has no revision for the notice /n"]
+    == ["the catalog has no revision for /n"]
 }
 
 test "a page with a gap in it is unavailable" {

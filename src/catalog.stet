@@ -1,0 +1,49 @@
+// The editors' record of which revision each translation was made from.
+import json { Json }
+import ./address { Origin }
+import ./assembly { Edition, Version }
+
+pub type Name = Text where not it.is_blank(), "can't be blank"
+pub type PagePath = Text where is_page_path(it), "must be a path on the site, such as /pensions"
+pub type Template = Text where is_template(it), "must be a path with \{page} and \{revision} in it"
+
+pub data Translation is Json {
+  language: Name,
+  // Where the translation is published. It's only shown, and never fetched.
+  page: Name,
+  original: PagePath,
+  revision: Name? = none,
+  // The revision of each page that the source revision takes a notice from.
+  notices: Map<PagePath, Name> = Map(),
+}
+
+pub data Catalog is Json { revision_address: Template, translations: List<Translation> }
+
+// A misspelled field is refused, since it would look like a revision that nobody recorded.
+pub fn parse(contents: [u8]) -> Catalog { json.decode_strict<Catalog>(contents) }
+
+fn is_page_path(text: Str) -> Bool {
+  text.starts_with("/") and not text.starts_with("//") and not text.has('#')
+}
+
+fn is_template(text: Str) -> Bool {
+  text.contains(`{page}`)
+    and text.contains(`{revision}`)
+    and is_page_path(text.replace(`{page}`, "/page"))
+}
+
+// Returns the path at which the site serves `version`.
+pub fn Catalog.path_of(self, version: Version) -> Text {
+  revision = version.revision else return version.page
+  @revision_address.replace(`{revision}`, revision.percent_encode()).replace(`{page}`, version.page)
+}
+
+// The original's path, spelled as a link to it would be once it's resolved.
+pub fn Translation.original_path(self, origin: Origin) -> Text { origin.resolve("/", @original) }
+
+pub fn Translation.source(self, origin: Origin) -> Edition {
+  var revisions = Map<Text, Text>()
+  for page, revision in @notices { revisions[origin.resolve("/", page)] = revision }
+  if @revision is some(revision) { revisions[@original_path(origin)] = revision }
+  :source(revisions)
+}

@@ -1,0 +1,55 @@
+// Gives each translation a verdict, and each language a ranked list of work.
+import ./assembly { Library }
+import ./catalog { Translation }
+import ./compare { Change }
+
+// A translation with no changes is up to date.
+pub type Verdict = compared(List<Change>) | unverified(Text)
+
+pub data Task { translation: Translation, change: Change }
+pub data Unverified { translation: Translation, reason: Text }
+
+pub data WorkList {
+  language: Text,
+  tasks: List<Task> = [],
+  unverified: List<Unverified> = [],
+  outdated: List<Translation> = [],
+  up_to_date: List<Translation> = [],
+}
+
+pub fn verdict(library: Library, translation: Translation) -> Verdict {
+  page = translation.original_path(library.origin)
+  source = library.assemble(translation.source(library.origin), page) catch e {
+    return :unverified(e.reason)
+  }
+
+  current = library.assemble(:current, page) catch e { return :unverified(e.reason) }
+  :compared(compare.changes(source, current))
+}
+
+// Returns a list for each language, in the order of their names.
+pub fn lists(library: Library, translations: [Translation]) -> List<WorkList> {
+  var by_language = Map<Text, WorkList>()
+  for translation in translations {
+    language = translation.language
+    edit list = by_language.get_or_insert(language, WorkList { language })
+    list.record(translation, verdict(library, translation))
+  }
+
+  for _, edit list in by_language { rank(edit list.tasks) }
+  by_language.values().sorted_by(list => list.language[..])
+}
+
+fn WorkList.record(edit self, translation: Translation, take outcome: Verdict) {
+  match take outcome {
+    :unverified(reason) => @unverified.push(Unverified { translation, reason })
+    :compared(changes) if changes.is_empty() => @up_to_date.push(translation)
+    :compared(changes) => {
+      @outdated.push(translation)
+      for change in take changes { @tasks.push(Task { translation, change }) }
+    }
+  }
+}
+
+// Tasks of one kind stay in the order of the catalog, and of each page.
+fn rank(edit tasks: List<Task>) { tasks.sort_by(task => Int(task.change.kind)) }

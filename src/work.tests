@@ -1,0 +1,59 @@
+import ./assembly { Version }
+import ./catalog { Name, PagePath }
+import ./fixtures { library }
+
+fn translation(language: Str, original: Str) -> Translation {
+  notices: Map<PagePath, Name> = Map.of_pairs([("/n", "1")])
+  Translation { language, page: "/{language}{original}", original, revision: "1", notices }
+}
+
+fn tasks_of(list: WorkList) -> List<Text> {
+  list.tasks.map(task => "{task.change.kind.name} {task.translation.page}")
+}
+
+test "each language's work is ranked across its pages" {
+  site = library([
+    ("/a@1", `<p>Write to us.<p><a href="/old">Apply</a><p>Call 111.`),
+    ("/a", `<p>Write to them.<p><a href="/new">Apply</a><p>Call 112.`),
+    ("/b@1", "<p>Apply by 5 May.<p>Get £5."),
+    ("/b", "<p>Apply by 6 May.<p>Get £6."),
+  ])
+  found = lists(site, [translation("pl", "/b"), translation("cy", "/a"), translation("cy", "/b")])
+  expect found.map(list => list.language) == ["cy", "pl"]
+  expect tasks_of(found[0])
+    == ["amount /cy/b", "deadline /cy/b", "number /cy/a", "link /cy/a", "wording /cy/a"]
+  expect tasks_of(found[1]) == ["amount /pl/b", "deadline /pl/b"]
+}
+
+test "a changed notice reaches every page that includes it, however indirectly" {
+  (direct, indirect) = (`A<p data-include="/n">`, `B<p data-include="/a">`)
+  site = library([
+    ("/n@1", "Get £5."),
+    ("/n", "Get £6."),
+    ("/a@1", direct),
+    ("/a", direct),
+    ("/b@1", indirect),
+    ("/b", indirect),
+    ("/c@1", "C"),
+    ("/c", "C"),
+  ])
+  var b = translation("cy", "/b")
+  b.notices["/a"] = "1"
+  found = lists(site, [translation("cy", "/a"), b, translation("cy", "/c")])
+  expect tasks_of(found[0]) == ["amount /cy/a", "amount /cy/b"]
+  expect found[0].up_to_date == [translation("cy", "/c")]
+}
+
+test "text that moves into a notice has only moved" {
+  site = library([("/a@1", "Get £5."), ("/a", `<p data-include="/n">`), ("/n", "Get £5.")])
+  expect verdict(site, translation("cy", "/a")) == :compared([])
+}
+
+test "a translation without its source revision is unverified" {
+  var site = library([("/a", "A")])
+  site.versions[Version { page: "/a", revision: "1" }] = :missing("status 404")
+  expect verdict(site, translation("cy", "/a"))
+    == :unverified("can't get revision 1 of /a: status 404")
+  expect verdict(site, Translation { ..translation("cy", "/a"), revision: none })
+    == :unverified("the catalog has no revision for /a")
+}

@@ -5,7 +5,7 @@ import ./outline { Outline, Piece }
 import ./paragraphs { Paragraph }
 
 // Stops a site that answers every address with one more notice.
-pub const max_notice_depth = 10
+const max_notice_depth = 10
 
 // A page as it is today, or one of its revisions.
 pub data Version { page: Text, revision: Text? = none }
@@ -19,13 +19,6 @@ Version is Shown {
 // Today's site, or the site as a translator saw it, with the revision of each page.
 pub type Edition = current | source(Map<Text, Text>)
 
-pub fn Edition.version_of(self, page: Str) -> Version? {
-  match self {
-    :current => Version { page }
-    :source(revisions) => Version { page, revision: try revisions.get(page) }
-  }
-}
-
 // `path` is what its relative links start from.
 pub data Document { outline: Outline, path: Text }
 pub type Fetched = found(Document) | missing(Text)
@@ -36,12 +29,36 @@ pub data Library { origin: Origin, versions: Map<Version, Fetched> = Map() }
 pub data Unavailable { reason: Text }
 
 // A page, or with an `id`, one element of it.
-pub data Target { page: Text, id: Text? = none }
+data Target { page: Text, id: Text? = none }
 
 Target is Shown {
   fn text(self) -> Text {
     if @id is some(id) { "{@page}#{id}" } else { @page }
   }
+}
+
+// Returns the versions that `assemble` needs and that haven't been fetched, as far as is known yet.
+pub fn Library.lacking(self, edition: Edition, page: Str) -> List<Version> {
+  var lacking = List<Version>(), seen = Set<Target>(), level: List<Target> = [Target { page }]
+  for _ in 0..=max_notice_depth {
+    for target in replace(edit level, []) {
+      if not seen.add(target) { continue }
+
+      // `assemble` reports what's wrong with the targets that are skipped here.
+      version = target.version_in(edition) catch _ { continue }
+      if not @versions.has(version) {
+        lacking.push(version)
+        continue
+      }
+
+      (base, pieces) = @look_up(version, target.id) catch _ { continue }
+      for piece in pieces {
+        if piece is :embed(reference) { level.push(@target_of(base, reference)) }
+      }
+    }
+  }
+
+  lacking
 }
 
 // Fails unless the page and all of its notices are there, since a gap could hide a change.
@@ -66,7 +83,7 @@ fn Library.splice(
     fail Unavailable { reason: "{target} is more than {max_notice_depth} notices deep" }
   }
 
-  (base, pieces) = @look_up(edition, target)
+  (base, pieces) = @look_up(target.version_in(edition), target.id)
   notice: Text? = if trail.is_empty() { none } else { "{target}" }
   trail.push(target)
   for piece in pieces {
@@ -84,17 +101,25 @@ fn Library.splice(
   _ = trail.pop()
 }
 
-// Returns the target's pieces, and the path that their addresses start from.
-fn Library.look_up(self, edition: Edition, target: Target) -> (Text, List<Piece>) {
-  if not target.page.starts_with("/") { fail Unavailable { reason: "{target} isn't on the site" } }
-  version = edition.version_of(target.page)
-    else fail Unavailable { reason: "the catalog has no revision for {target.page}" }
+fn Target.version_in(self, edition: Edition) -> Version {
+  if not @page.starts_with("/") { fail Unavailable { reason: "{self} isn't on the site" } }
+  revision: Text? = match edition {
+    :current => none
+    :source(revisions) => revisions.get(@page)
+      else fail Unavailable { reason: "the catalog has no revision for {@page}" }
+  }
+
+  Version { page: @page, revision }
+}
+
+// Returns the path that addresses start from, and the pieces of the content or of one element.
+fn Library.look_up(self, version: Version, element_id: Str?) -> (Text, List<Piece>) {
   document = match @versions.get(version) else panic("notices are fetched before they're used") {
     :found(document) => document
     :missing(why) => fail Unavailable { reason: "can't get {version}: {why}" }
   }
 
-  id = target.id else return (document.path, document.outline.content())
+  id = element_id else return (document.path, document.outline.content())
   pieces = document.outline.element(id)
     else fail Unavailable { reason: "{version} has no element with the id {id}" }
   (document.path, pieces)

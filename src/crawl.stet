@@ -1,0 +1,44 @@
+// Fetches the pages that the translations were made from, and the notices that those embed.
+import tasks
+import ./assembly { Document, Fetched, Library, Version }
+import ./catalog { Catalog }
+import ./outline
+import ./site { Site }
+
+const parallel_requests = 6
+
+// Each round fetches what the last one's pages embed. No version is asked for twice.
+pub fn gather(site: Site, catalog: Catalog) -> Library {
+  var library = Library { origin: site.origin }
+  loop {
+    var lacking = Set<Version>()
+    for translation in catalog.translations {
+      page = translation.original_path(site.origin)
+      lacking.extend(library.lacking(translation.source(site.origin), page))
+      lacking.extend(library.lacking(:current, page))
+    }
+
+    if lacking.is_empty() { return library }
+
+    versions = lacking.keys()
+    fetched =
+      tasks.map(versions, max_tasks: parallel_requests, version => fetch(site, catalog, version))
+    for at, result in take fetched { library.versions[versions[at]] = result }
+  }
+}
+
+fn fetch(site: Site, catalog: Catalog, version: Version) -> Fetched {
+  page = site.fetch(catalog.path_of(version)) catch e { return :missing(e.reason) }
+  contents = outline.read(page.html)
+  revision = version.revision else {
+    path = site.origin.path_of(page.address) else return :missing("it has left the site")
+    return :found(Document { outline: contents, path })
+  }
+
+  // A site that doesn't have the revision may send today's page, which would match itself.
+  named = contents.revision else return :missing("the page doesn't say which revision it is")
+  if named != revision { return :missing("the site sent revision {named}") }
+
+  // A revision's links were written for the page's own address, and not for the archive's.
+  :found(Document { outline: contents, path: version.page })
+}

@@ -1,14 +1,15 @@
 // Fetches the pages that the translations were made from, and the notices that those embed.
 import tasks
 import ./assembly { Document, Fetched, Library, Version }
+import ./cache { Cache }
 import ./catalog { Catalog }
 import ./outline
-import ./site { Site }
+import ./site { Page, Site }
 
 const parallel_requests = 6
 
 // Each round fetches what the last one's pages embed. No version is asked for twice.
-pub fn gather(site: Site, catalog: Catalog) -> Library {
+pub fn gather(site: Site, cache: Cache, catalog: Catalog) -> Library {
   var library = Library { origin: site.origin }
   loop {
     var lacking = Set<Version>()
@@ -21,14 +22,20 @@ pub fn gather(site: Site, catalog: Catalog) -> Library {
     if lacking.is_empty() { return library }
 
     versions = lacking.keys()
-    fetched =
-      tasks.map(versions, max_tasks: parallel_requests, version => fetch(site, catalog, version))
+    fetched = tasks.map(
+      versions,
+      max_tasks: parallel_requests,
+      version => fetch(site, cache, catalog, version),
+    )
     for at, result in take fetched { library.versions[versions[at]] = result }
   }
 }
 
-fn fetch(site: Site, catalog: Catalog, version: Version) -> Fetched {
-  page = site.fetch(catalog.path_of(version)) catch e { return :missing(e.reason) }
+fn fetch(site: Site, cache: Cache, catalog: Catalog, version: Version) -> Fetched {
+  page = up_to_date_page(site, cache, catalog.path_of(version)) catch e {
+    return :missing(e.reason)
+  }
+
   contents = outline.read(page.html)
   revision = version.revision else {
     path = site.origin.path_of(page.address) else return :missing("it has left the site")
@@ -41,4 +48,19 @@ fn fetch(site: Site, catalog: Catalog, version: Version) -> Fetched {
 
   // A revision's links were written for the page's own address, and not for the archive's.
   :found(Document { outline: contents, path: version.page })
+}
+
+// The saved copy is never a fallback. If the site can't confirm it, the page is unavailable.
+fn up_to_date_page(site: Site, cache: Cache, path: Str) -> Page {
+  address = "{site.origin.text}{path}"
+  saved = cache.load(address)
+  :fresh(page) = site.fetch(path, saved) else {
+    return saved else panic("only a saved page can be unchanged")
+  }
+
+  if page != saved {
+    cache.save(address, page) catch e { Log.line("outdated: can't cache {path}: {e}") }
+  }
+
+  page
 }

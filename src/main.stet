@@ -1,4 +1,4 @@
-// outdated SITE CATALOG [--language NAME] [--json]
+// outdated SITE CATALOG [--language NAME] [--json] [--cache FOLDER]
 //
 // Compares a site's pages with the revisions that their translations were made from, and prints a
 // ranked list of work for each language.
@@ -6,6 +6,7 @@ import cli
 import io
 import settings
 import system
+import ./cache
 import ./catalog { Catalog }
 import ./crawl
 import ./report
@@ -18,10 +19,11 @@ data Options {
   catalog: cli.File,
   language: List<Text>,  // check only this language; may be repeated
   json: Bool,            // print JSON
+  cache: cli.File?,      // keep fetched pages here, and not in .outdated-cache
 }
 
 Options is cli.Cli {
-  site as "SITE", catalog as "CATALOG", language as "--language NAME"
+  site as "SITE", catalog as "CATALOG", language as "--language NAME", cache as "--cache FOLDER"
 }
 
 table Outcome | exit_code: u8 {
@@ -63,8 +65,9 @@ fn run(options: Options) -> Outcome {
     else fail bad_input("SITE has to be an http or https URL")
   pages = site.at(url) catch e { fail bad_input("SITE is invalid: {e.operator_message()}") }
   listed = read_catalog(options)
+  saved = cache.open(options.cache?.path() else ".outdated-cache") catch e { fail bad_input("{e}") }
 
-  lists = work.lists(crawl.gather(pages, listed), listed.translations)
+  lists = work.lists(crawl.gather(pages, saved, listed), listed.translations)
   output = if options.json { report.as_json(lists) } else { report.as_text(lists) }
   io.with_stdout(add => add(output)) catch e {
     fail Failure { outcome: :output_lost, message: "the output is incomplete: {e.text()}" }

@@ -1,4 +1,7 @@
 // These tests run the real main against a fake site, on a simulated machine.
+import codec
+import sha256
+import tasks
 import server/scenarios {
   CommandResult, FakeResponse, PeerRequest, Peers, peer_address, run_command, set_peer, write_file,
 }
@@ -7,12 +10,15 @@ with scenarios
 
 // ## The fake site
 
+type Validator = etag | date | date_of_this_second
+
 // `history` has each page's revisions, from 1. A redirect is from a path to a path.
 shared type Government {
   history: Map<Text, List<Text>> = Map(),
   redirects: Map<Text, Text> = Map(),
   ignores_revisions: Bool = false,
   names_revisions: Bool = true,
+  validator: Validator = :etag,
   // The status of each response so far.
   statuses: List<Int> = [],
 }
@@ -36,7 +42,18 @@ fn Government.response_to(self, request: PeerRequest) -> FakeResponse {
   number = if @ignores_revisions { revisions.size } else { asked else revisions.size }
   html = revisions.get(number - 1) else return FakeResponse { status: 404 }
   meta = if @names_revisions { "<meta name=revision content={number}>" } else { "" }
-  FakeResponse { body: "{meta}<main>{html}</main>" }
+  date = "Mon, 01 Mar 2027 09:00:59 GMT"
+  (header, condition, value): (Text, Text, Text) = match @validator {
+    :etag => ("etag", "if-none-match", "\"{number}\"")
+    :date => ("last-modified", "if-modified-since", date.replace("59", number.zero_pad(2)))
+    :date_of_this_second => ("last-modified", "if-modified-since", date)
+  }
+
+  FakeResponse {
+    status: if request.header(condition) == value { 304 } else { 200 },
+    headers: [(header, value), ("date", date)],
+    body: "{meta}<main>{html}</main>",
+  }
 }
 
 with Peers = Government {}
@@ -136,6 +153,7 @@ test "today's page isn't taken for an old revision" {
     Peers.ignores_revisions = true
     expect_unverified(3, "can't get revision 1 of /n: the site sent revision 2")
     Peers.names_revisions = false
+    Peers.validator = :date
     expect_unverified(3, "the page doesn't say which revision it is")
   })
 }
@@ -153,6 +171,81 @@ test "notices that go on and on are given up" {
     publish("/b", `<p data-include="/n0">`)
     for depth in 0..20 { publish("/n{depth}", "x<p data-include=/n{depth + 1}>") }
     expect_unverified(1, "/n10 is more than 10 notices deep")
+  })
+}
+
+// ## Skipping unchanged pages
+
+test "only the pages that changed are sent again, and the work is still listed" {
+  with_site(() => {
+    Peers.validator = each(:etag, :date)
+    _ = check()
+    publish("/n", "Get £6.")
+    Peers.statuses = []
+    first = check()
+    expect first.stdout.count("£5 → £6") == 3
+    expect Peers.statuses.sorted() == [200, 304, 304, 304, 304, 304]
+
+    Peers.statuses = []
+    expect check() == first
+    expect Peers.statuses == [304, 304, 304, 304, 304, 304]
+  })
+}
+
+test "a second edit within one second isn't missed" {
+  with_site(() => {
+    Peers.validator = :date_of_this_second
+    _ = check()
+    publish("/n", "Get £6.")
+    expect check().stdout.count("£5 → £6") == 3
+  })
+}
+
+test "a redirect to another page with the same etag isn't taken for no change" {
+  with_site(() => {
+    _ = check()
+    publish("/other", "Get £6.")
+    Peers.redirects["/n"] = "/other"
+    expect check().stdout.count("£5 → £6") == 3
+  })
+}
+
+test "a saved revision isn't used once the site has lost it" {
+  with_site(() => {
+    _ = check()
+    Peers.history["/b"] = []
+    expect_unverified(1, "can't get revision 1 of /b: status 404")
+  })
+}
+
+test "a damaged cache is fetched again" {
+  with_site(() => {
+    _ = check("--cache saved")
+    address = "{peer_address("site")}/n"
+    write_file("saved/{codec.hex(sha256.sha256(address))}.json", each("", `{"address":`))
+    Peers.statuses = []
+    expect check("--cache saved") == CommandResult { stdout: all_up_to_date }
+    expect Peers.statuses.count(status => status == 200) == 1
+  })
+}
+
+test "whatever fails, an outdated translation is never called up to date" {
+  with_site(() => {
+    _ = check()
+    publish("/n", "Get £6.")
+    run = simulate(() => check())
+    expect run.exit_code != 0
+    expect run.stdout.count(" up to date") == run.stdout.count(" 0 up to date")
+    expect check().stdout.count("£5 → £6") == 3
+  })
+}
+
+test "two runs can share a cache" {
+  with_site(() => {
+    publish("/n", "Get £6.")
+    runs = simulate(only: [], () => tasks.map_index(2, _ => check()))
+    expected = check("--cache unshared")
+    expect runs == [expected, expected] and check() == expected
   })
 }
 

@@ -1,12 +1,15 @@
 // The government's web site.
 import error
+import json { Json }
 import web
 import ./address { Origin }
 
 pub type Site { api: web.Client, pub readonly origin: Origin }
 
 // `address` is where the page was found, after any redirects.
-pub data Page { address: Text, html: Text }
+pub data Page { address: Text, html: Text, etag: Text? = none, last_modified: Text? = none }
+
+Page is Json
 
 pub data FetchFailure { reason: Text }
 
@@ -16,14 +19,33 @@ pub fn at(url: Url) -> Site {
   Site { api: web.Client { site, timeout: 30s, retry: web.Retry { max_attempts: 3 } }, origin }
 }
 
-pub fn Site.fetch(self, path: Str) -> Page { page_in(@get(path)) }
+pub type Answer = unchanged | fresh(Page)
 
-fn Site.get(self, path: Str) -> web.Response {
+// Asks for the page only if it differs from `saved`.
+pub fn Site.fetch(self, path: Str, saved: Page?) -> Answer {
+  if saved is some(page) and page.condition() is some(condition) {
+    response = @get(path, [condition])
+    if response.status != 304 { return :fresh(page_in(response)) }
+
+    // After a new redirect, the 304 is about another page than the one that was saved.
+    if response.url == page.address { return :unchanged }
+  }
+
+  :fresh(page_in(@get(path, [])))
+}
+
+fn Page.condition(self) -> (Str, Str)? {
+  if @etag is some(tag) { return ("if-none-match", tag) }
+  ("if-modified-since", try @last_modified)
+}
+
+fn Site.get(self, path: Str, conditions: [(Str, Str)]) -> web.Response {
   url = @api.site.path_to("{@origin.text}{path}")
     else fail FetchFailure { reason: "it's outside the site" }
 
   // no-cache makes a CDN check its copy too.
-  headers: List<(Str, Str)> = [("accept", "text/html"), ("cache-control", "no-cache")]
+  var headers: List<(Str, Str)> = [("accept", "text/html"), ("cache-control", "no-cache")]
+  headers.extend(conditions)
   match take @api.send(url, web.Request { headers, max_redirects: 10, decompress: true }) {
     :response(response) => response
     failed => fail FetchFailure { reason: failed.describe() }
@@ -38,5 +60,9 @@ fn page_in(response: web.Response) -> Page {
     fail FetchFailure { reason: "the page may have been cut short" }
   }
 
-  Page { address: response.url, html }
+  // A date is only good to the second, so a page that was edited just now could be edited again
+  // and keep it.
+  modified = response.header("last-modified")
+  last_modified = if modified == response.header("date") { none } else { modified }
+  Page { address: response.url, html, etag: response.header("etag"), last_modified }
 }

@@ -112,11 +112,16 @@ fn Side.untangled(self, positions: [Size]) -> List<Size> {
   positions
 }
 
+// It takes rounds, since a word that was too common to follow may be rare among what's left.
 fn Aligner.group_reworded(edit self) {
-  pool = Group { before: @before.free(), after: @after.free() }
-  before = pool.before.map(at => @before.paragraphs[at].content.text)
-  after = pool.after.map(at => @after.paragraphs[at].content.text)
-  for found in resemblance.groups(before, after) { @add(pool.select(found)) }
+  loop {
+    pool = Group { before: @before.free(), after: @after.free() }
+    before = pool.before.map(at => @before.paragraphs[at].content.text)
+    after = pool.after.map(at => @after.paragraphs[at].content.text)
+    found = resemblance.groups(before, after)
+    if found.is_empty() { return }
+    for group in found { @add(pool.select(group)) }
+  }
 }
 
 // Returns the free paragraphs of each place.

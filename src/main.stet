@@ -17,7 +17,7 @@ import ./work { WorkList }
 data Options {
   site: cli.Setting,
   catalog: cli.File,
-  language: List<Text>,  // check only this language; may be repeated
+  language: List<Text>,  // check only this language
   json: Bool,            // print JSON
   cache: cli.File?,      // keep fetched pages here, and not in .outdated-cache
 }

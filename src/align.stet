@@ -146,9 +146,9 @@ fn Group.select(self, inner: Group) -> Group {
 fn Side.signature(self, at: Size, reach: Reach, likeness: Likeness) -> Signature {
   paragraph = @paragraphs[at]
   (text, figures) = match likeness {
-    :content => (paragraph.content.text[..], paragraph.figures[..])
-    :pattern_and_first_figure => (paragraph.pattern[..], paragraph.figures.first_items(1))
-    :pattern => (paragraph.pattern[..], paragraph.figures[..0])
+    :content => (paragraph.content.text[..], paragraph.content.figures[..])
+    :pattern_and_first_figure => (paragraph.pattern[..], paragraph.content.figures.first_items(1))
+    :pattern => (paragraph.pattern[..], paragraph.content.figures[..0])
   }
 
   Signature { place: @place(at, reach), text, figures }

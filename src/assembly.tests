@@ -4,8 +4,9 @@ import ./fixtures { library }
 fn assembled(pages: [(Str, Str)], edition: Edition = :current) -> List<Text> {
   found = library(pages).assemble(edition, "/a") catch e { return [e.reason] }
   found.map(paragraph => {
+    links = paragraph.content.figures.filter(figure => figure.kind is :link)
     (paragraph.headings + [paragraph.content.text]).join(" > ")
-      + paragraph.content.links.map(link => " <{link}>").join("")
+      + links.map(link => " <{link.text}>").join("")
       + paragraph.notices.map(notice => " @{notice}").join("")
   })
 }

@@ -1,7 +1,7 @@
 // Decides which passages have to be translated again, and how urgently.
 import ./align { Group }
 import ./figures { Figure, Kind }
-import ./moves
+import ./moves { Unsettled, only_moved }
 import ./paragraphs { Paragraph }
 
 // `before` is empty for new text, and `after` for text that was removed.
@@ -10,31 +10,169 @@ pub data Change { kind: Kind, passage: Passage }
 
 // Returns the changes in the order of the current page, and then the removals.
 pub fn changes(source: [Paragraph], current: [Paragraph]) -> List<Change> {
+  // A paragraph that only moved is never marked.
+  claim every change in result {
+    (every p in change.passage.before { not only_moved(p, source, current) })
+      and (every p in change.passage.after { not only_moved(p, source, current) })
+  }
+
+  // However the paragraphs were lined up, readers are never left with a figure that the original
+  // has dropped, or without one that it has gained. Nor is that ranked too low.
+  claim every p in source {
+    every figure in p.content.figures {
+      says(current, figure) or any change in result {
+        change.passage.before.has(p) and is_as_urgent(change.kind, figure)
+      }
+    }
+  }
+
+  claim every p in current {
+    every figure in p.content.figures {
+      says(source, figure) or any change in result {
+        change.passage.after.has(p) and is_as_urgent(change.kind, figure)
+      }
+    }
+  }
+
+  passages = line_up(source, current)
+  found = marked(passages)
+  prove every p in source {
+    every figure in p.content.figures {
+      says(current, figure) or any change in found {
+        change.passage.before.has(p) and is_as_urgent(change.kind, figure)
+      }
+    }
+  } by {
+    moves.is_in_both(p, source, current)
+    prove says(current, figure) or every passage in passages { not says(passage.after, figure) }
+    prove says(current, figure)
+      or any passage in passages { passage.before.has(p) and says(passage.before, figure) }
+  }
+
+  prove every p in current {
+    every figure in p.content.figures {
+      says(source, figure) or any change in found {
+        change.passage.after.has(p) and is_as_urgent(change.kind, figure)
+      }
+    }
+  } by {
+    moves.is_in_both(p, source, current)
+    prove says(source, figure) or every passage in passages { not says(passage.before, figure) }
+    prove says(source, figure)
+      or any passage in passages { passage.after.has(p) and says(passage.after, figure) }
+  }
+
+  found
+}
+
+fn marked(passages: [Passage]) -> List<Change> {
+  // Every passage that differs is marked, and no other.
+  claim every passage in passages {
+    if judge(passage) is some(kind) { result.has(Change { kind, passage }) }
+  }
+
+  claim every change in result {
+    passages.has(change.passage) and judge(change.passage) == change.kind
+  }
+
+  claim every passage in passages {
+    every figure: Figure {
+      says(passage.before, figure) == says(passage.after, figure) or any change in result {
+        change.passage == passage and is_as_urgent(change.kind, figure)
+      }
+    }
+  }
+
   var found = List<Change>()
-  for passage in line_up(source, current) {
+  for at, passage in passages {
+    invariant every done in passages[..at] {
+      every figure: Figure {
+        says(done.before, figure) == says(done.after, figure)
+          or any change in found { change.passage == done and is_as_urgent(change.kind, figure) }
+      }
+    }
+
     if judge(passage) is some(kind) { found.push(Change { kind, passage }) }
   }
 
   found
 }
 
-fn line_up(source: [Paragraph], current: [Paragraph]) -> List<Passage> {
-  rest = moves.unsettled(source, current)
-  var groups = align.groups(rest.before, rest.after)
-  removed = left_out(groups.flat_map(group => group.before), rest.before.size)
-  added = left_out(groups.flat_map(group => group.after), rest.after.size)
-  for at in removed { groups.push(Group { before: [at], after: [] }) }
-  for at in added { groups.push(Group { before: [], after: [at] }) }
+spec fn is_as_urgent(kind: Kind, figure: Figure) -> Bool { Int(kind) <= Int(figure.kind) }
 
-  groups.sort_by_int(group => group.after.min() else rest.after.size)
+spec fn says(paragraphs: [Paragraph], figure: Figure) -> Bool {
+  any p in paragraphs { p.content.figures.has(figure) }
+}
+
+fn line_up(source: [Paragraph], current: [Paragraph]) -> List<Passage> {
+  claim every passage in result {
+    (every p in passage.before { source.has(p) and not only_moved(p, source, current) })
+      and (every p in passage.after { current.has(p) and not only_moved(p, source, current) })
+  }
+
+  claim every p in source {
+    only_moved(p, source, current) or any passage in result { passage.before.has(p) }
+  }
+
+  claim every p in current {
+    only_moved(p, source, current) or any passage in result { passage.after.has(p) }
+  }
+
+  rest = moves.unsettled(source, current)
+  groups = completed(align.groups(rest.before, rest.after), rest.before.size, rest.after.size)
+  passages_of(groups, rest)
+}
+
+fn passages_of(groups: [Group], rest: Unsettled) -> List<Passage> {
+  claim every passage in result {
+    (every p in passage.before { rest.before.has(p) })
+      and (every p in passage.after { rest.after.has(p) })
+  }
+
+  claim every i, group in groups {
+    every at in group.before { result[i].before.has(rest.before[at]) }
+  }
+
+  claim every i, group in groups {
+    every at in group.after { result[i].after.has(rest.after[at]) }
+  }
+
   groups.map(group => Passage {
     before: group.before.map(at => rest.before[at]),
     after: group.after.map(at => rest.after[at]),
   })
 }
 
+// Gives each paragraph that has no partner a group of its own, and puts the groups in page order.
+fn completed(take groups: List<Group>, before_size: Size, after_size: Size) -> List<Group> {
+  claim every at in 0..before_size {
+    any group in result { group.before.has(at) }
+  }
+
+  claim every at in 0..after_size {
+    any group in result { group.after.has(at) }
+  }
+
+  removed =
+    left_out(groups.flat_map(group => group.before), before_size).map(at => Group { before: [at] })
+  added =
+    left_out(groups.flat_map(group => group.after), after_size).map(at => Group { after: [at] })
+  all = groups + removed + added
+  prove every at in 0..before_size {
+    any group in all { group.before.has(at) }
+  }
+
+  prove every at in 0..after_size {
+    any group in all { group.after.has(at) }
+  }
+
+  all.sorted_by(group => group.after.min() else after_size)
+}
+
 // Returns the positions below `size` that aren't in `grouped`.
 fn left_out(grouped: [Size], size: Size) -> List<Size> {
+  claim every at in 0..size { grouped.has(at) or result.has(at) }
+
   taken = Set.of(grouped)
   var positions = List<Size>()
   for at in 0..size {
@@ -47,6 +185,24 @@ fn left_out(grouped: [Size], size: Size) -> List<Size> {
 // Returns the most urgent thing that differs, or none if the passage reads as it did. The order of
 // figures counts, since "£20 or £30" isn't "£30 or £20".
 fn judge(passage: Passage) -> Kind? {
+  claim every kind: Kind {
+    if figures_of(passage.before, kind) != figures_of(passage.after, kind) {
+      result is some(found) and Int(found) <= Int(kind)
+    }
+  }
+
+  claim if result is some(kind) and kind != :wording {
+    figures_of(passage.before, kind) != figures_of(passage.after, kind)
+  }
+
+  claim every figure: Figure {
+    if says(passage.before, figure) != says(passage.after, figure) {
+      result is some(found) and is_as_urgent(found, figure)
+    }
+  }
+
+  claim if text_of(passage.before) != text_of(passage.after) { result is not none }
+
   for kind in Kind.all {
     if figures_of(passage.before, kind) != figures_of(passage.after, kind) { return kind }
   }
@@ -55,7 +211,11 @@ fn judge(passage: Passage) -> Kind? {
 }
 
 pub fn figures_of(paragraphs: [Paragraph], kind: Kind) -> List<Figure> {
-  paragraphs.flat_map(paragraph => paragraph.figures).filter(figure => figure.kind == kind)
+  claim every figure: Figure {
+    result.has(figure) == (figure.kind == kind and says(paragraphs, figure))
+  }
+
+  paragraphs.flat_map(paragraph => paragraph.content.figures).filter(figure => figure.kind == kind)
 }
 
 fn text_of(paragraphs: [Paragraph]) -> Text {

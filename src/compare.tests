@@ -1,15 +1,14 @@
 import random
-import ./paragraphs { Content }
 
 // Makes a page from paragraphs with | between them. One that begins with # is a heading.
 fn page(source: Str) -> List<Paragraph> {
   var made = List<Paragraph>(), headings = List<Text>()
   for line in source.split('|') {
     if line.strip_prefix("#") is some(heading) {
-      made.push(Paragraph(Content { text: heading }, []))
+      made.push(Paragraph(heading))
       headings = [heading]
     } else if not line.is_empty() {
-      made.push(Paragraph(Content { text: line }, headings))
+      made.push(Paragraph(line, headings))
     }
   }
 
@@ -63,8 +62,8 @@ test "a changed figure is marked with its kind" {
 }
 
 test "a changed link is marked, though the text is the same" {
-  source = Paragraph(Content { text: "Apply", links: ["/old"] }, [])
-  current = Paragraph(Content { text: "Apply", links: ["/new"] }, [])
+  source = Paragraph("Apply", links: ["/old"])
+  current = Paragraph("Apply", links: ["/new"])
   expect changes([source], [current]).map(change => change.kind) == [:link]
 }
 

@@ -1,7 +1,7 @@
 // Cuts a page's text into paragraphs, and keeps track of the headings over each.
 import unicode
 import ./outline { Block }
-import ./paragraphs { Content, Paragraph }
+import ./paragraphs { Paragraph }
 
 // Labels and lead-ins, such as "If you're single:", rank below h6.
 const label_level = 7
@@ -84,8 +84,7 @@ fn Cutter.cut(edit self, block: Block) {
 
   if level is some(rank) { @end_headings_from(rank) }
 
-  content = Content { text, links: replace(edit @links, []) }
   headings = @headings.map(heading => heading.text)
-  @done.push(Paragraph(content, headings, replace(edit @notices, [])))
+  @done.push(Paragraph(text, headings, replace(edit @links, []), replace(edit @notices, [])))
   if level is some(rank) { @headings.push(Heading { level: rank, text }) }
 }

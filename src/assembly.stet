@@ -63,11 +63,21 @@ pub fn Library.lacking(self, edition: Edition, page: Str) -> List<Version> {
 
 // Fails unless the page and all of its notices are there, since a gap could hide a change.
 pub fn Library.assemble(self, edition: Edition, page: Str) -> List<Paragraph> {
+  claim if succeeds { @has_page(edition, page) }
+
   var cutter = Cutter(), trail = List<Target>()
   @splice(edition, Target { page }, edit trail, edit cutter)
   found = cutter.finish()
   if found.is_empty() { fail Unavailable { reason: "{page} has no text" } }
   found
+}
+
+pub spec fn Library.has_page(self, edition: Edition, page: Str) -> Bool {
+  match edition {
+    :current => @versions.get(Version { page }) is some(:found(_))
+    :source(revisions) => revisions.get(page) is some(revision)
+      and @versions.get(Version { page, revision }) is some(:found(_))
+  }
 }
 
 // `trail` leads from the page to the notice that embeds `target`.
@@ -78,6 +88,8 @@ fn Library.splice(
   edit trail: List<Target>,
   edit cutter: Cutter,
 ) {
+  claim if succeeds { @has_page(edition, target.page) }
+
   if trail.has(target) { fail Unavailable { reason: "{target} includes itself" } }
   if trail.size > max_notice_depth {
     fail Unavailable { reason: "{target} is more than {max_notice_depth} notices deep" }

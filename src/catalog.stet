@@ -44,6 +44,14 @@ pub fn Translation.original_path(self, origin: Origin) -> Text { origin.resolve(
 pub fn Translation.source(self, origin: Origin) -> Edition {
   var revisions = Map<Text, Text>()
   for page, revision in @notices { revisions[origin.resolve("/", page)] = revision }
-  if @revision is some(revision) { revisions[@original_path(origin)] = revision }
+
+  // Only `revision` speaks for the original, even if it's listed as a notice too.
+  original = @original_path(origin)
+  if @revision is some(revision) {
+    revisions[original] = revision
+  } else {
+    _ = revisions.swap_remove(original)
+  }
+
   :source(revisions)
 }

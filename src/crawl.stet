@@ -52,6 +52,13 @@ fn fetch(site: Site, cache: Cache, catalog: Catalog, version: Version) -> Fetche
 
 // The saved copy is never a fallback. If the site can't confirm it, the page is unavailable.
 fn up_to_date_page(site: Site, cache: Cache, path: Str) -> Page {
+  claim if succeeds { Site.fetch returned _ }
+  claim if succeeds {
+    every Site.fetch(_, _, asked_about) returned answer {
+      answer == :fresh(result) or (answer is :unchanged and asked_about == result)
+    }
+  }
+
   address = "{site.origin.text}{path}"
   saved = cache.load(address)
   :fresh(page) = site.fetch(path, saved) else {

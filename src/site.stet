@@ -23,6 +23,15 @@ pub type Answer = unchanged | fresh(Page)
 
 // Asks for the page only if it differs from `saved`.
 pub fn Site.fetch(self, path: Str, saved: Page?) -> Answer {
+  claim if succeeds and result is :unchanged {
+    saved is some(page)
+      and every Site.get(_, _, _) returned response {
+        response.status == 304 and response.url == page.address
+      }
+  }
+
+  claim if succeeds { Site.get returned _ }
+
   if saved is some(page) and page.condition() is some(condition) {
     response = @get(path, [condition])
     if response.status != 304 { return :fresh(page_in(response)) }

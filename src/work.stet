@@ -1,5 +1,5 @@
 // Gives each translation a verdict, and each language a ranked list of work.
-import ./assembly { Library }
+import ./assembly { Library, Version }
 import ./catalog { Translation }
 import ./compare { Change }
 
@@ -17,7 +17,16 @@ pub data WorkList {
   up_to_date: List<Translation> = [],
 }
 
+spec fn has_source(library: Library, translation: Translation) -> Bool {
+  translation.revision is some(revision)
+    and library.versions.get(Version { page: translation.original_path(library.origin), revision })
+      is some(:found(_))
+}
+
 pub fn verdict(library: Library, translation: Translation) -> Verdict {
+  // Without its source revision, a translation is unverified.
+  claim result is :unverified(_) or has_source(library, translation)
+
   page = translation.original_path(library.origin)
   source = library.assemble(translation.source(library.origin), page) catch e {
     return :unverified(e.reason)
@@ -29,6 +38,8 @@ pub fn verdict(library: Library, translation: Translation) -> Verdict {
 
 // Returns a list for each language, in the order of their names.
 pub fn lists(library: Library, translations: [Translation]) -> List<WorkList> {
+  claim every list in result { is_ranked(list.tasks) }
+
   var by_language = Map<Text, WorkList>()
   for translation in translations {
     language = translation.language
@@ -52,4 +63,17 @@ fn WorkList.record(edit self, translation: Translation, take outcome: Verdict) {
 }
 
 // Tasks of one kind stay in the order of the catalog, and of each page.
-fn rank(edit tasks: List<Task>) { tasks.sort_by(task => Int(task.change.kind)) }
+fn rank(edit tasks: List<Task>) {
+  claim is_ranked(tasks) and is_permutation(tasks, old tasks)
+
+  tasks.sort_by(task => Int(task.change.kind))
+}
+
+// No change in wording stands above an amount, a deadline, a number or a link.
+spec fn is_ranked(tasks: [Task]) -> Bool {
+  every later in 0..tasks.size {
+    every earlier in 0..later {
+      if tasks[earlier].change.kind is :wording { tasks[later].change.kind is :wording }
+    }
+  }
+}

@@ -57,3 +57,9 @@ test "a translation without its source revision is unverified" {
   expect verdict(site, Translation { ..translation("cy", "/a"), revision: none })
     == :unverified("the catalog has no revision for /a")
 }
+
+test "a notice's revision doesn't stand in for a source revision that nobody recorded" {
+  site = library([("/n@1", "A"), ("/n", "A")])
+  expect verdict(site, Translation { ..translation("cy", "/n"), revision: none })
+    == :unverified("the catalog has no revision for /n")
+}

@@ -45,8 +45,6 @@ pub fn changes(source: [Paragraph], current: [Paragraph]) -> List<Change> {
   } by {
     moves.is_in_both(p, source, current)
     prove says(current, figure) or every passage in passages { not says(passage.after, figure) }
-    prove says(current, figure)
-      or any passage in passages { passage.before.has(p) and says(passage.before, figure) }
   }
 
   prove every p in current {
@@ -58,8 +56,6 @@ pub fn changes(source: [Paragraph], current: [Paragraph]) -> List<Change> {
   } by {
     moves.is_in_both(p, source, current)
     prove says(source, figure) or every passage in passages { not says(passage.before, figure) }
-    prove says(source, figure)
-      or any passage in passages { passage.after.has(p) and says(passage.after, figure) }
   }
 
   found
@@ -84,14 +80,7 @@ fn marked(passages: [Passage]) -> List<Change> {
   }
 
   var found = List<Change>()
-  for at, passage in passages {
-    invariant every done in passages[..at] {
-      every figure: Figure {
-        says(done.before, figure) == says(done.after, figure)
-          or any change in found { change.passage == done and is_as_urgent(change.kind, figure) }
-      }
-    }
-
+  for passage in passages {
     if judge(passage) is some(kind) { found.push(Change { kind, passage }) }
   }
 

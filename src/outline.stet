@@ -22,10 +22,28 @@ pub type Outline {
   pub readonly revision: Text? = none,
 }
 
-// Leaves out the site's menus and footers, if the page marks its main content.
+// Leaves out the site's menus and footers, if the page marks its main content. A notice is kept
+// wherever it is, since a banner often comes before the main content.
 pub fn Outline.content(self) -> List<Piece> {
   if @mains.is_empty() { return @pieces }
-  @mains.flat_map(span => copy @pieces[span.start..span.end])
+
+  var kept = List<Piece>(), done = 0
+  for span in @mains {
+    kept.append(notices_in(@pieces[done..span.start]))
+    kept.extend(@pieces[span.start..span.end])
+    done = span.end
+  }
+
+  kept + notices_in(@pieces[done..])
+}
+
+fn notices_in(pieces: [Piece]) -> List<Piece> {
+  var notices = List<Piece>()
+  for piece in pieces {
+    if piece is :embed(_) { notices.extend([:open(:section), piece, :close(:section)]) }
+  }
+
+  notices
 }
 
 pub fn Outline.element(self, id: Str) -> List<Piece>? {

@@ -35,6 +35,11 @@ test "a notice takes the place of what its element holds" {
   expect content(`<span data-include="/n"/>A`) == "@/nA"
 }
 
+test "a notice counts even outside the main content" {
+  expect content(`<div data-include="/n"></div>Menu<main>A</main><i data-include="/m"></i>`)
+    == "(@/n)(A)(@/m)"
+}
+
 test "an element can be picked by its id" {
   outline = read(`<p>A <span id="rate">£5</span></p><p id="b">B`)
   expect outline.element("rate").map(pieces => shown(pieces)) == "£5"

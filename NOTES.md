@@ -25,3 +25,23 @@ SPEC.md is a brief, so these were decided here. The owner may want them otherwis
 5. Changed amounts, deadlines and links come before changes in wording, and ranking loses nothing.
 6. Skipping unchanged pages never hides a change: a saved copy is used only when the site has just
    said that it's still good.
+
+## Other rules
+- Only the text in `<main>` is compared, with any notices outside it. A page with no `<main>` is
+  compared whole. A picture's `alt` counts as text. The page's title, the values in form fields and
+  a list's automatic numbers don't.
+- A heading, a list item and a table row are each a paragraph. A term, a caption and a lead-in that
+  ends in a colon count as headings for what follows.
+- Spacing and formatting aren't changes, except for struck-out and raised text.
+- Splitting or merging paragraphs isn't a change. Reordering the sentences of one paragraph is.
+- New and removed paragraphs are on the list, ranked by the figures and links that they hold.
+- Digits are recognized in any script, but words such as "two", "April" and "pounds" only in English.
+  In another language such a change is still listed, and may be ranked lower.
+- Work of one kind is in the order of the catalog and then of the page, with removals last.
+- A translation is also unverified if today's original or any notice can't be had, if a notice
+  includes itself, is more than 10 deep or is on another site, or if a page has no text, isn't
+  UTF-8, may have been cut short or is over the HTTP client's 16 MiB.
+- The translated page itself is never fetched. The catalog is trusted on what it was made from.
+- Only SITE is called, six requests at a time. A request has three tries of 30 s each, and follows
+  redirects within the site.
+- If a page can't be saved in the cache, the run says so and goes on.

@@ -10,6 +10,8 @@ pub data Change { kind: Kind, passage: Passage }
 
 // Returns the changes in the order of the current page, and then the removals.
 pub fn changes(source: [Paragraph], current: [Paragraph]) -> List<Change> {
+  claim result == marked(line_up(source, current))
+
   // A paragraph that only moved is never marked.
   claim every change in result {
     (every p in change.passage.before { not only_moved(p, source, current) })

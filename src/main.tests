@@ -64,9 +64,12 @@ fn publish(page: Str, html: Str) { Peers.history.get_or_insert(page, []).push(ht
 
 const catalog_json = """
   \{"revision_address": "\{page}?revision=\{revision}", "translations": [
-    \{"language": "cy", "page": "/cy/a", "original": "/a", "revision": "1", "notices": \{"/n": "1"}},
-    \{"language": "pl", "page": "/pl/a", "original": "/a", "revision": "1", "notices": \{"/n": "1"}},
-    \{"language": "pl", "page": "/pl/b", "original": "/b", "revision": "1", "notices": \{"/n": "1"}}
+    \{"language": "cy", "page": "/cy/a", "original": "/a", "revision": "1",
+      "notices": \{"/n": "1"}},
+    \{"language": "pl", "page": "/pl/a", "original": "/a", "revision": "1",
+      "notices": \{"/n": "1"}},
+    \{"language": "pl", "page": "/pl/b", "original": "/b", "revision": "1",
+      "notices": \{"/n": "1"}}
   ]}
   """
 

@@ -76,7 +76,7 @@ These hold for any two lists of paragraphs, however they get lined up:
 And of the rest:
 - A translation is unverified unless its source revision is in the catalog and among the pages that
   were fetched.
-- No change in wording is ranked above any other kind, and ranking drops no task.
+- Amounts come first, then deadlines, other numbers, links and wording, and ranking drops no task.
 - A saved page is used only when the site has just answered 304 for the same address.
 
 ## What's only tested

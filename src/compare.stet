@@ -1,6 +1,6 @@
 // Decides which passages have to be translated again, and how urgently.
 import ./align { Group }
-import ./figures { Figure, Kind }
+import ./figures { Figure, Kind, priority }
 import ./moves { Unsettled, only_moved }
 import ./paragraphs { Paragraph }
 
@@ -89,7 +89,7 @@ fn marked(passages: [Passage]) -> List<Change> {
   found
 }
 
-spec fn is_as_urgent(kind: Kind, figure: Figure) -> Bool { Int(kind) <= Int(figure.kind) }
+spec fn is_as_urgent(kind: Kind, figure: Figure) -> Bool { priority(kind) <= priority(figure.kind) }
 
 spec fn says(paragraphs: [Paragraph], figure: Figure) -> Bool {
   any p in paragraphs { p.content.figures.has(figure) }
@@ -178,7 +178,7 @@ fn left_out(grouped: [Size], size: Size) -> List<Size> {
 fn judge(passage: Passage) -> Kind? {
   claim every kind: Kind {
     if figures_of(passage.before, kind) != figures_of(passage.after, kind) {
-      result is some(found) and Int(found) <= Int(kind)
+      result is some(found) and priority(found) <= priority(kind)
     }
   }
 

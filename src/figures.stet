@@ -5,6 +5,17 @@ import unicode
 // What a change is about, from the most urgent to the least.
 pub type Kind = amount | deadline | number | link | wording
 
+// The order that editors are promised. Claims go by this, so reordering Kind can't change them too.
+pub spec fn priority(kind: Kind) -> Int {
+  match kind {
+    :amount => 1
+    :deadline => 2
+    :number => 3
+    :link => 4
+    :wording => 5
+  }
+}
+
 // Something that a reader acts on, such as "£26.05 a week" or the target of a link.
 pub data Figure { kind: Kind, text: Text }
 

@@ -2,6 +2,7 @@
 import ./assembly { Library, Version }
 import ./catalog { Translation }
 import ./compare { Change }
+import ./figures { priority }
 
 // A translation with no changes is up to date.
 pub type Verdict = compared(List<Change>) | unverified(Text)
@@ -69,11 +70,11 @@ fn rank(edit tasks: List<Task>) {
   tasks.sort_by(task => Int(task.change.kind))
 }
 
-// No change in wording stands above an amount, a deadline, a number or a link.
+// Amounts come first, then deadlines, other numbers, links, and last of all wording.
 spec fn is_ranked(tasks: [Task]) -> Bool {
   every later in 0..tasks.size {
     every earlier in 0..later {
-      if tasks[earlier].change.kind is :wording { tasks[later].change.kind is :wording }
+      priority(tasks[earlier].change.kind) <= priority(tasks[later].change.kind)
     }
   }
 }

@@ -12,7 +12,10 @@ SPEC.md is a brief, so these were decided here. The owner may want them otherwis
 3. **Is it a move or a changed number when two amounts trade places?** "You get £20" under *Single*
    and "You get £30" under *Couples* may swap. Both paragraphs only moved, yet single readers now
    get the wrong amount. The number wins: if the same wording stays under the same heading with
-   other figures or links, it's marked. Under one heading, a new order is only a move.
+   other figures or links, it's marked. Under one heading, a new order is only a move. Likewise, a
+   piece of a split paragraph may move, unless the same wording with other figures takes its place.
+   But if the figures are in the headings, or the two paragraphs are worded differently, a swap
+   counts as a move and isn't listed.
 4. **How do we know that the site sent the revision we asked for?** A site that ignored the request
    and sent today's page would make every translation look up to date. So a revision has to name
    itself in `<meta name="revision">`, or it counts as unavailable.

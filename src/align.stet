@@ -12,7 +12,8 @@ pub data Group { before: List<Size> = [], after: List<Size> = [] }
 // `renamed` gives the current name of each of its headings that was reworded.
 type Side { paragraphs: [Paragraph], is_taken: List<Bool>, renamed: Map<Text, Text> }
 
-type Aligner { before: Side, after: Side, groups: List<Group> = [] }
+// `usurped` has the splits that were turned down.
+type Aligner { before: Side, after: Side, groups: List<Group> = [], usurped: List<Group> = [] }
 
 // How near two paragraphs have to be.
 type Reach = same_headings | same_nearest_heading | anywhere
@@ -36,6 +37,8 @@ pub fn groups(before: [Paragraph], after: [Paragraph]) -> List<Group> {
     aligner.pair_equals(reach, :pattern)
   }
 
+  // Resemblance would put these back together. On their own, they're ranked by what they hold.
+  for group in replace(edit aligner.usurped, []) { aligner.set_aside(group) }
   aligner.group_reworded()
   take aligner.groups
 }
@@ -69,9 +72,13 @@ fn Side.free(self) -> List<Size> {
 }
 
 fn Aligner.add(edit self, take group: Group) {
+  @set_aside(group)
+  @groups.push(group)
+}
+
+fn Aligner.set_aside(edit self, group: Group) {
   for at in group.before { @before.is_taken[at] = true }
   for at in group.after { @after.is_taken[at] = true }
-  @groups.push(group)
 }
 
 // Where several paragraphs are alike, they're paired in page order.
@@ -94,9 +101,34 @@ fn Aligner.group_splits(edit self, reach: Reach, text_of: fn(Paragraph) -> Text)
     after = pool.after.map(at => text_of(@after.paragraphs[at]))
     for found in splits.groups(before, after) {
       group = pool.select(found)
+      if @before.has_usurper(group.before) or @after.has_usurper(group.after) {
+        @usurped.push(group)
+        continue
+      }
+
       @add(Group { before: @before.untangled(group.before), after: @after.untangled(group.after) })
     }
   }
+}
+
+// A split's piece hasn't just moved if its twin is now in its place. "Single. Get £2." would
+// otherwise match "Single." and a "Get £2." further down, while its readers are told "Get £3."
+fn Side.has_usurper(self, positions: [Size]) -> Bool {
+  for i in 1..positions.size {
+    (first, second) = (positions[i - 1], positions[i])
+    for (piece, place) in [(second, first + 1), (first, second - 1)] {
+      if @is_twin_at(place, @paragraphs[piece]) and not positions.any(at => at == place) {
+        return true
+      }
+    }
+  }
+
+  false
+}
+
+fn Side.is_twin_at(self, at: Int, paragraph: Paragraph) -> Bool {
+  other = @paragraphs.get(at) else return false
+  other.pattern == paragraph.pattern and other.content != paragraph.content
 }
 
 // The pieces of a split may move. But twins among them that changed order may have traded their

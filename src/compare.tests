@@ -113,6 +113,21 @@ test "a split doesn't hide amounts that trade places" {
     == ["amount: Get £2. Ask. > Get £3.|Ask.", "amount: Get £3. Ask. > Get £2.|Ask."]
 }
 
+test "nor does splitting or merging two paragraphs, whose amounts trade places" {
+  (whole, split) = ("Single. Get £2.|Couple. Get £3.", "Single.|Get £3.|Couple.|Get £2.")
+  expect compared(whole, split)
+    == ["amount: Single. Get £2. > Single.|Get £3.", "amount: Couple. Get £3. > Couple.|Get £2."]
+  expect compared(split, whole)
+    == ["amount: Single.|Get £3. > Single. Get £2.", "amount: Couple.|Get £2. > Couple. Get £3."]
+  expect compared("£2 Single.|£3 Couple.", "£2|Couple.|£3|Single.")
+      .count(change => change.starts_with("amount"))
+    >= 2
+}
+
+test "a split whose piece gave way to a twin isn't taken for a rewording" {
+  expect compared("#A|£1|#B|Carer: £2", "#A|#B|£2|#Carer:|£1").has("amount: Carer: £2 > ")
+}
+
 test "twins that are broken in new places are followed in page order" {
   expect compared("A 0 is £0. A 1 is £0.|A 2 is £1.", "A 0 is £1.|A 1 is £0. A 2 is £1.")
     == ["amount: A 0 is £0. A 1 is £0.|A 2 is £1. > A 0 is £1.|A 1 is £0. A 2 is £1."]

@@ -1,6 +1,7 @@
 import ./assembly { Version }
 import ./catalog { Name, PagePath }
 import ./fixtures { library }
+import ./paragraphs { Paragraph }
 
 fn translation(language: Str, original: Str) -> Translation {
   notices: Map<PagePath, Name> = Map.of_pairs([("/n", "1")])
@@ -62,4 +63,55 @@ test "a notice's revision doesn't stand in for a source revision that nobody rec
   site = library([("/n@1", "A"), ("/n", "A")])
   expect verdict(site, Translation { ..translation("cy", "/n"), revision: none })
     == :unverified("the catalog has no revision for /n")
+}
+
+// ## Changed amounts
+
+// With so few, a new amount is nearly always one that was already on the page.
+type Pounds = Int where 1 <= it <= 3
+type Layout = sentence | lead_in | heading | row | term
+data Rate { layout: Layout, pounds: Pounds }
+
+const claimants: [Str; 3] = ["Single", "Couple", "Carer"]
+
+fn rates_page(rates: [Rate]) -> Text {
+  var html = ""
+  for at, rate in rates {
+    (label, amount) = ("{claimants[at]}:", "£{rate.pounds}")
+    html.add(match rate.layout {
+      :sentence => "<section><p>{label} {amount}</section>"
+      :lead_in => "<section><p>{label}<p>{amount}</section>"
+      :heading => "<section><h2>{label}</h2>{amount}</section>"
+      :row => "<table><tr><td>{label}<td>{amount}</table>"
+      :term => "<dl><dt>{label}<dd>{amount}</dl>"
+    })
+  }
+
+  html
+}
+
+fn is_amount_for(claimant: Str, paragraph: Paragraph) -> Bool {
+  text = paragraph.content.text
+  text.contains("£") and (text.contains(claimant) or paragraph.headings.has("{claimant}:"))
+}
+
+// One of the claimant's two amounts may be left out, if it's a paragraph that only moved.
+test "a claimant's changed amount is listed, however the page is laid out again" (
+  before: [Rate; 3],
+  after: [Rate; 3],
+) {
+  site = library([("/a@1", rates_page(before)), ("/a", rates_page(after))])
+  :compared(changes) = verdict(site, translation("cy", "/a")) else panic("both versions are there")
+
+  // Going into or out of a table rewords a paragraph. One claimant's old row can then pass for
+  // another's new one, which is listed as a change in wording.
+  is_reworded = [0, 1, 2].any(at => (before[at].layout is :row) != (after[at].layout is :row))
+  listed = changes
+    .filter(change => change.kind is :amount or is_reworded)
+    .flat_map(change => change.passage.before + change.passage.after)
+  for at, claimant in claimants {
+    if before[at].pounds != after[at].pounds {
+      expect listed.any(paragraph => is_amount_for(claimant, paragraph))
+    }
+  }
 }

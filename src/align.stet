@@ -33,7 +33,7 @@ pub fn groups(before: [Paragraph], after: [Paragraph]) -> List<Group> {
     aligner.pair_equals(reach, :content)
     aligner.group_splits(reach, paragraph => paragraph.content.text)
     aligner.pair_equals(reach, :pattern_and_first_figure)
-    aligner.group_splits(reach, paragraph => paragraph.pattern)
+    aligner.group_splits(reach, paragraph => paragraph.content.pattern)
     aligner.pair_equals(reach, :pattern)
   }
 
@@ -128,7 +128,7 @@ fn Side.has_usurper(self, positions: [Size]) -> Bool {
 
 fn Side.is_twin_at(self, at: Int, paragraph: Paragraph) -> Bool {
   other = @paragraphs.get(at) else return false
-  other.pattern == paragraph.pattern and other.content != paragraph.content
+  other.content.pattern == paragraph.content.pattern and other.content != paragraph.content
 }
 
 // The pieces of a split may move. But twins among them that changed order may have traded their
@@ -136,7 +136,7 @@ fn Side.is_twin_at(self, at: Int, paragraph: Paragraph) -> Bool {
 fn Side.untangled(self, positions: [Size]) -> List<Size> {
   var latest = Map<Text, Size>()
   for at in positions {
-    pattern = @paragraphs[at].pattern
+    pattern = @paragraphs[at].content.pattern
     if latest.get(pattern) is some(earlier) and earlier > at { return positions.sorted() }
     latest[pattern] = at
   }
@@ -176,11 +176,11 @@ fn Group.select(self, inner: Group) -> Group {
 }
 
 fn Side.signature(self, at: Size, reach: Reach, likeness: Likeness) -> Signature {
-  paragraph = @paragraphs[at]
+  content = @paragraphs[at].content
   (text, figures) = match likeness {
-    :content => (paragraph.content.text[..], paragraph.content.figures[..])
-    :pattern_and_first_figure => (paragraph.pattern[..], paragraph.content.figures.first_items(1))
-    :pattern => (paragraph.pattern[..], paragraph.content.figures[..0])
+    :content => (content.text[..], content.figures[..])
+    :pattern_and_first_figure => (content.pattern[..], content.figures.first_items(1))
+    :pattern => (content.pattern[..], content.figures[..0])
   }
 
   Signature { place: @place(at, reach), text, figures }

@@ -1,8 +1,10 @@
 // Decides which passages have to be translated again, and how urgently.
+part proofs/compare
+
 import ./align { Group }
 import ./figures { Figure, Kind, priority }
 import ./moves { Unsettled, only_moved }
-import ./paragraphs { Paragraph }
+import ./paragraphs { Paragraph, gain, times_given }
 
 // `before` is empty for new text, and `after` for text that was removed.
 pub data Passage { before: List<Paragraph>, after: List<Paragraph> }
@@ -33,6 +35,18 @@ pub fn changes(source: [Paragraph], current: [Paragraph]) -> List<Change> {
       says(source, figure) or any change in result {
         change.passage.after.has(p) and is_as_urgent(change.kind, figure)
       }
+    }
+  }
+
+  // The changes account for each time that a figure was added or dropped, even if it's elsewhere
+  // on the page too.
+  claim every figure: Figure {
+    reported_gain(result, figure) == gain(source, current, figure)
+  }
+
+  claim every figure: Figure {
+    gain(source, current, figure) == 0 or any change in result {
+      change.passage.gain_of(figure) != 0 and is_as_urgent(change.kind, figure)
     }
   }
 
@@ -81,6 +95,10 @@ fn marked(passages: [Passage]) -> List<Change> {
     }
   }
 
+  claim every figure: Figure {
+    reported_gain(result, figure) == passages.sum(passage => passage.gain_of(figure))
+  }
+
   var found = List<Change>()
   for passage in passages {
     if judge(passage) is some(kind) { found.push(Change { kind, passage }) }
@@ -95,6 +113,12 @@ spec fn says(paragraphs: [Paragraph], figure: Figure) -> Bool {
   any p in paragraphs { p.content.figures.has(figure) }
 }
 
+spec fn Passage.gain_of(self, figure: Figure) -> Int { gain(@before, @after, figure) }
+
+spec fn reported_gain(found: [Change], figure: Figure) -> Int {
+  found.sum(change => change.passage.gain_of(figure))
+}
+
 fn line_up(source: [Paragraph], current: [Paragraph]) -> List<Passage> {
   claim every passage in result {
     (every p in passage.before { source.has(p) and not only_moved(p, source, current) })
@@ -107,6 +131,10 @@ fn line_up(source: [Paragraph], current: [Paragraph]) -> List<Passage> {
 
   claim every p in current {
     only_moved(p, source, current) or any passage in result { passage.after.has(p) }
+  }
+
+  claim every figure: Figure {
+    result.sum(passage => passage.gain_of(figure)) == gain(source, current, figure)
   }
 
   rest = moves.unsettled(source, current)
@@ -128,10 +156,36 @@ fn passages_of(groups: [Group], rest: Unsettled) -> List<Passage> {
     every at in group.after { result[i].after.has(rest.after[at]) }
   }
 
-  groups.map(group => Passage {
+  claim if is_partition(groups, rest.before.size, rest.after.size) {
+    every figure: Figure {
+      result.sum(passage => passage.gain_of(figure)) == gain(rest.before, rest.after, figure)
+    }
+  }
+
+  passages = groups.map(group => Passage {
     before: group.before.map(at => rest.before[at]),
     after: group.after.map(at => rest.after[at]),
   })
+
+  prove every figure: Figure {
+    if is_partition(groups, rest.before.size, rest.after.size) {
+      passages.sum(passage => passage.gain_of(figure)) == gain(rest.before, rest.after, figure)
+    }
+  } by {
+    gains_add_up(groups, rest, passages, figure)
+  }
+
+  passages
+}
+
+// Each paragraph is in just one group.
+spec fn is_partition(groups: [Group], before_size: Int, after_size: Int) -> Bool {
+  has_each_once(groups.flat_map(group => group.before), before_size)
+    and has_each_once(groups.flat_map(group => group.after), after_size)
+}
+
+spec fn has_each_once(positions: [Size], size: Int) -> Bool {
+  every at: Size { positions.count_of(at) == Int(at < size) }
 }
 
 // Gives each paragraph that has no partner a group of its own, and puts the groups in page order.
@@ -144,11 +198,11 @@ fn completed(take groups: List<Group>, before_size: Size, after_size: Size) -> L
     any group in result { group.after.has(at) }
   }
 
-  removed =
-    left_out(groups.flat_map(group => group.before), before_size).map(at => Group { before: [at] })
-  added =
-    left_out(groups.flat_map(group => group.after), after_size).map(at => Group { after: [at] })
-  all = groups + removed + added
+  claim is_partition(result, before_size, after_size)
+
+  gone = left_out(groups.flat_map(group => group.before), before_size)
+  come = left_out(groups.flat_map(group => group.after), after_size)
+  all = groups + gone.map(at => Group { before: [at] }) + come.map(at => Group { after: [at] })
   prove every at in 0..before_size {
     any group in all { group.before.has(at) }
   }
@@ -157,17 +211,34 @@ fn completed(take groups: List<Group>, before_size: Size, after_size: Size) -> L
     any group in all { group.after.has(at) }
   }
 
-  all.sorted_by(group => group.after.min() else after_size)
+  ordered = all.sorted_by(group => group.after.min() else after_size)
+  prove is_partition(ordered, before_size, after_size) by {
+    completion_is_partition(old groups, gone, come, ordered, before_size, after_size)
+  }
+
+  ordered
 }
 
 // Returns the positions below `size` that aren't in `grouped`.
 fn left_out(grouped: [Size], size: Size) -> List<Size> {
   claim every at in 0..size { grouped.has(at) or result.has(at) }
+  claim has_each_once(grouped + result, size)
 
-  taken = Set.of(grouped)
+  var is_grouped = List.filled(size, false)
+  for done, at in grouped {
+    invariant every p: Size {
+      grouped[..done].count_of(p) == Int(p < size and is_grouped[p])
+    }
+
+    if is_grouped[at] { panic("the aligner puts a paragraph in one group at most") }
+    is_grouped[at] = true
+  }
+
   var positions = List<Size>()
   for at in 0..size {
-    if not taken.has(at) { positions.push(at) }
+    invariant every p: Size { positions.count_of(p) == Int(p < at and not is_grouped[p]) }
+
+    if not is_grouped[at] { positions.push(at) }
   }
 
   positions
@@ -192,7 +263,14 @@ fn judge(passage: Passage) -> Kind? {
     }
   }
 
-  claim if text_of(passage.before) != text_of(passage.after) { result is not none }
+  claim every figure: Figure {
+    if passage.gain_of(figure) != 0 { result is some(found) and is_as_urgent(found, figure) }
+  }
+
+  claim (result is none)
+    == (text_of(passage.before) == text_of(passage.after) and every kind: Kind {
+      figures_of(passage.before, kind) == figures_of(passage.after, kind)
+    })
 
   for kind in Kind.all {
     if figures_of(passage.before, kind) != figures_of(passage.after, kind) { return kind }
@@ -204,6 +282,12 @@ fn judge(passage: Passage) -> Kind? {
 pub fn figures_of(paragraphs: [Paragraph], kind: Kind) -> List<Figure> {
   claim every figure: Figure {
     result.has(figure) == (figure.kind == kind and says(paragraphs, figure))
+  }
+
+  claim every figure: Figure {
+    figure.kind != kind or result.count_of(figure) == times_given(paragraphs, figure)
+  } by {
+    count_in_pieces(paragraphs, p => p.content.figures, figure)
   }
 
   paragraphs.flat_map(paragraph => paragraph.content.figures).filter(figure => figure.kind == kind)

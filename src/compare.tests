@@ -76,6 +76,47 @@ test "a number is marked even if its new value was already on the page" {
   expect compared("Get £20.|Get £30.", "Get £30.|Get £30.") == ["amount: Get £20. > Get £30."]
 }
 
+// With so few values, most new ones were already on the page, and many just trade places.
+type Few = Int where 0 <= it <= 2
+type Wording = payment | wait | phone
+data Line { section: Few, wording: Wording, was: Few, now: Few }
+
+table Wording.kind(self) -> Kind {
+  :payment => :amount
+  :wait    => :deadline
+  :phone   => :number
+}
+
+fn Line.paragraph(self, value: Few) -> Paragraph {
+  text = match @wording {
+    :payment => "Get £{value}."
+    :wait => "Wait {value} days."
+    :phone => "Call {value}."
+  }
+
+  Paragraph(text, ["Section {"x".repeat(@section + 1)}"])
+}
+
+test "just the values that a section has gained or lost are marked, among any moves" (
+  lines: [Line],
+  seed: u64,
+) {
+  source = lines.map(line => line.paragraph(line.was))
+  var current = lines.map(line => line.paragraph(line.now)), rng = random.new(seed)
+  rng.shuffle(edit current)
+  found = changes(source, current)
+  for line in lines {
+    for value in [line.was, line.now] {
+      paragraph = line.paragraph(value)
+      gained = current.count(p => p == paragraph) - source.count(p => p == paragraph)
+      added = found.filter(change => change.passage.after.has(paragraph))
+      dropped = found.filter(change => change.passage.before.has(paragraph))
+      expect (added.size, dropped.size) == (max(gained, 0), max(-gained, 0))
+      expect (added + dropped).all(change => change.kind == line.wording.kind())
+    }
+  }
+}
+
 test "a table's rows are told apart by their first figure" {
   expect compared("1 child £20|2 child £30", "0 child £10|1 child £21|2 child £31") == [
     "amount:  > 0 child £10",

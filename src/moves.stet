@@ -1,5 +1,8 @@
 // Sets aside the paragraphs that stayed or only moved, so that no later guess can mark one.
-import ./paragraphs { Content, Paragraph }
+part proofs/moves
+
+import ./figures { Figure }
+import ./paragraphs { Content, Paragraph, gain, times_given }
 
 // The paragraphs of each version that may have changed.
 pub data Unsettled { before: List<Paragraph>, after: List<Paragraph> }
@@ -9,7 +12,9 @@ pub spec fn only_moved(p: Paragraph, source: [Paragraph], current: [Paragraph]) 
   source.count(q => q.content == p.content and q.headings == p.headings)
       == current.count(q => q.content == p.content and q.headings == p.headings)
     or (source.count(q => q.content == p.content) == current.count(q => q.content == p.content)
-      and every q in source + current { q.pattern != p.pattern or q.content == p.content })
+      and every q in source + current {
+        q.content.pattern != p.content.pattern or q.content == p.content
+      })
 }
 
 pub proof fn is_in_both(p: Paragraph, source: [Paragraph], current: [Paragraph]) {
@@ -28,11 +33,19 @@ pub fn unsettled(source: [Paragraph], current: [Paragraph]) -> Unsettled {
   claim every p in result.before { source.has(p) }
   claim every p in result.after { current.has(p) }
 
-  census = Census(source, current)
-  Unsettled {
-    before: source.filter(paragraph => not census.is_settled(paragraph)),
-    after: current.filter(paragraph => not census.is_settled(paragraph)),
+  // What's set aside gives each figure as often as it did.
+  claim every figure: Figure {
+    gain(result.before, result.after, figure) == gain(source, current, figure)
+  } by {
+    moves_cancel_out(source, current, figure)
   }
+
+  census = Census(source, current)
+  before = source.filter(paragraph => not census.is_settled(paragraph))
+  after = current.filter(paragraph => not census.is_settled(paragraph))
+  prove before == source.filter(p => not only_moved(p, source, current))
+  prove after == current.filter(p => not only_moved(p, source, current))
+  Unsettled { before, after }
 }
 
 data Placed { headings: List<Text>, content: Content }
@@ -77,7 +90,7 @@ proof fn mapped_counts(all: [Paragraph], p: Paragraph) {
 
 fn Census.is_settled(self, paragraph: Paragraph) -> Bool {
   @in_place.get(placed(paragraph)) == 0
-    or (@anywhere.get(paragraph.content) == 0 and not @twinned.has(paragraph.pattern))
+    or (@anywhere.get(paragraph.content) == 0 and not @twinned.has(paragraph.content.pattern))
 }
 
 // Returns how many more times each item is in `after` than in `before`.
@@ -96,29 +109,30 @@ fn surplus<T: Key + Copy>(before: [T], after: [T]) -> Map<T, Int> {
 
 fn twinned_patterns(paragraphs: [Paragraph]) -> Set<Text> {
   claim every p in paragraphs {
-    result.has(p.pattern)
-      == any q in paragraphs { q.pattern == p.pattern and q.content != p.content }
+    result.has(p.content.pattern) == any q in paragraphs {
+      q.content.pattern == p.content.pattern and q.content != p.content
+    }
   }
 
   var first_with = Map<Text, Content>(), twinned = Set<Text>()
   for at, paragraph in paragraphs {
     invariant every pattern, content in first_with {
-      any q in paragraphs[..at] { q.pattern == pattern and q.content == content }
+      any q in paragraphs[..at] { q.content.pattern == pattern and q.content == content }
     }
 
     invariant every q in paragraphs[..at] {
-      first_with.has(q.pattern)
-        and (twinned.has(q.pattern) or first_with.get(q.pattern) == q.content)
+      first_with.has(q.content.pattern)
+        and (twinned.has(q.content.pattern) or first_with.get(q.content.pattern) == q.content)
     }
 
     invariant every pattern in twinned {
       first_with.has(pattern) and any q in paragraphs[..at] {
-        q.pattern == pattern and first_with.get(pattern) != q.content
+        q.content.pattern == pattern and first_with.get(pattern) != q.content
       }
     }
 
-    if first_with.get_or_insert(paragraph.pattern, paragraph.content) != paragraph.content {
-      twinned.add(paragraph.pattern)
+    if first_with.get_or_insert(paragraph.content.pattern, paragraph.content) != paragraph.content {
+      twinned.add(paragraph.content.pattern)
     }
   }
 

@@ -24,7 +24,44 @@ pub data Document { outline: Outline, path: Text }
 pub type Fetched = found(Document) | missing(Text)
 
 // All that was fetched. Each version is here once, so every page sees the same copy of a notice.
-pub data Library { origin: Origin, versions: Map<Version, Fetched> = Map() }
+pub type Library {
+  pub readonly origin: Origin,
+  pub readonly versions: Map<Version, Fetched> = Map(),
+}
+  claim every version, fetched in @versions {
+    if fetched is :found(document) { is_genuine(document, version) }
+  }
+
+// A revision names itself, and no other.
+pub spec fn is_genuine(document: Document, version: Version) -> Bool {
+  if version.revision is some(revision) { document.outline.revisions == [revision] } else { true }
+}
+
+pub fn Library.new(take origin: Origin) -> Library { Library { origin } }
+
+// A site that doesn't have a revision may send today's page, which would match itself.
+pub fn Library.add(edit self, version: Version, take fetched: Fetched) {
+  claim @versions.has(version) and @origin == old @origin
+  claim if old fetched is :found(document) and is_genuine(document, version) {
+    @versions.get(version) == :found(document)
+  }
+
+  claim if @versions.get(version) is some(:found(document)) { old fetched == :found(document) }
+  claim every other: Version {
+    other == version or @versions.get(other) == (old @versions).get(other)
+  }
+
+  if fetched is :found(document) and version.revision is some(revision) {
+    named = document.outline.revisions
+    if named.is_empty() {
+      fetched = :missing("the page doesn't say which revision it is")
+    } else if named != [revision] {
+      fetched = :missing("the site sent revision {named.join(" and ")}")
+    }
+  }
+
+  @versions[version] = fetched
+}
 
 pub data Unavailable { reason: Text }
 

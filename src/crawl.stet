@@ -10,7 +10,7 @@ const parallel_requests = 6
 
 // Each round fetches what the last one's pages embed. No version is asked for twice.
 pub fn gather(site: Site, cache: Cache, catalog: Catalog) -> Library {
-  var library = Library { origin: site.origin }
+  var library = Library(site.origin)
   loop {
     var lacking = Set<Version>()
     for translation in catalog.translations {
@@ -27,24 +27,27 @@ pub fn gather(site: Site, cache: Cache, catalog: Catalog) -> Library {
       max_tasks: parallel_requests,
       version => fetch(site, cache, catalog, version),
     )
-    for at, result in take fetched { library.versions[versions[at]] = result }
+    for at, result in take fetched { library.add(versions[at], result) }
   }
 }
 
 fn fetch(site: Site, cache: Cache, catalog: Catalog, version: Version) -> Fetched {
+  // A document is read from what the site has at this version's address.
+  claim if result is :found(document) {
+    any up_to_date_page(_, _, path) returned page {
+      path == catalog.path_of(version) and document.outline == outline.read(page.html)
+    }
+  }
+
   page = up_to_date_page(site, cache, catalog.path_of(version)) catch e {
     return :missing(e.reason)
   }
 
   contents = outline.read(page.html)
-  revision = version.revision else {
+  if version.revision is none {
     path = site.origin.path_of(page.address) else return :missing("it has left the site")
     return :found(Document { outline: contents, path })
   }
-
-  // A site that doesn't have the revision may send today's page, which would match itself.
-  named = contents.revision else return :missing("the page doesn't say which revision it is")
-  if named != revision { return :missing("the site sent revision {named}") }
 
   // A revision's links were written for the page's own address, and not for the archive's.
   :found(Document { outline: contents, path: version.page })

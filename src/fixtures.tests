@@ -4,12 +4,13 @@ import ./outline
 
 // Each page is its path, with @ and a number if it's a revision, and its HTML.
 pub fn library(pages: [(Str, Str)]) -> Library {
-  var made = Library { origin: Origin { text: "https://gov.example" } }
-  made.versions[Version { page: "/gone" }] = :missing("status 404")
+  var made = Library(Origin { text: "https://gov.example" })
+  made.add(Version { page: "/gone" }, :missing("status 404"))
   for (name, source) in pages {
     (page, revision) = name.cut('@')
-    made.versions[Version { page, revision }] =
-      :found(Document { outline: outline.read(source), path: page })
+    meta = if revision is some(number) { "<meta name=revision content={number}>" } else { "" }
+    document = Document { outline: outline.read("{meta}{source}"), path: page }
+    made.add(Version { page, revision }, :found(document))
   }
 
   made

@@ -161,6 +161,14 @@ test "today's page isn't taken for an old revision" {
   })
 }
 
+test "nor is a page that names the old revision as well as its own" {
+  with_site(() => {
+    publish("/b", "Write to us.<meta name=revision content=1>")
+    Peers.ignores_revisions = true
+    expect_unverified(1, "can't get revision 1 of /b: the site sent revision 2 and 1")
+  })
+}
+
 test "nothing is up to date while the site is down" {
   with_site(() => {
     expect check().exit_code == 0

@@ -18,8 +18,8 @@ pub type Outline {
   pieces: List<Piece> = [],
   by_id: Map<Text, Span> = Map(),
   mains: List<Span> = [],
-  // The revision that the page says it is.
-  pub readonly revision: Text? = none,
+  // The revisions that the page says it is, without repeats.
+  pub readonly revisions: List<Text> = [],
 }
 
 // Leaves out the site's menus and footers, if the page marks its main content. A notice is kept
@@ -78,8 +78,8 @@ fn Reader.emit(edit self, take piece: Piece) {
 }
 
 fn Reader.start(edit self, tag: html.Tag) {
-  if tag.name == "meta" and tag.get("name") == "revision" {
-    @outline.revision = tag.get("content")?.trim()
+  if tag.name == "meta" and tag.get("name") == "revision" and tag.get("content") is some(named) {
+    @outline.revisions.push_unique(named.trim())
   }
 
   while @open.last() is some(element) and is_ended_by(element.name, tag.name) {

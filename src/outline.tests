@@ -48,8 +48,8 @@ test "an element can be picked by its id" {
 }
 
 test "a page can name its revision" {
-  expect read(`<meta name="revision" content="41">`).revision == "41"
-  expect read(`<meta name="author" content="41">`).revision is none
+  expect read(`<meta name="revision" content="41">`.repeat(each(1, 2))).revisions == ["41"]
+  expect read(`<meta name="author" content="41">`).revisions.is_empty()
 }
 
 type Name = main | p | li | td | h2 | template | s

@@ -21,11 +21,12 @@ pub data WorkList {
 spec fn has_source(library: Library, translation: Translation) -> Bool {
   translation.revision is some(revision)
     and library.versions.get(Version { page: translation.original_path(library.origin), revision })
-      is some(:found(_))
+      is some(:found(document))
+    and document.outline.revisions == [revision]
 }
 
 pub fn verdict(library: Library, translation: Translation) -> Verdict {
-  // Without its source revision, a translation is unverified.
+  // Without a page that says it's the source revision, a translation is unverified.
   claim result is :unverified(_) or has_source(library, translation)
 
   page = translation.original_path(library.origin)

@@ -52,7 +52,7 @@ test "text that moves into a notice has only moved" {
 
 test "a translation without its source revision is unverified" {
   var site = library([("/a", "A")])
-  site.versions[Version { page: "/a", revision: "1" }] = :missing("status 404")
+  site.add(Version { page: "/a", revision: "1" }, :missing("status 404"))
   expect verdict(site, translation("cy", "/a"))
     == :unverified("can't get revision 1 of /a: status 404")
   expect verdict(site, Translation { ..translation("cy", "/a"), revision: none })

@@ -19,7 +19,7 @@ Version is Shown {
 // Today's site, or the site as a translator saw it, with the revision of each page.
 pub type Edition = current | source(Map<Text, Text>)
 
-// `path` is what its relative links start from.
+// `path` is where it was found, after any redirects.
 pub data Document { outline: Outline, path: Text }
 pub type Fetched = found(Document) | missing(Text)
 
@@ -168,10 +168,23 @@ fn Library.look_up(self, version: Version, element_id: Str?) -> (Text, List<Piec
     :missing(why) => fail Unavailable { reason: "can't get {version}: {why}" }
   }
 
-  id = element_id else return (document.path, document.outline.content())
+  if version.revision is not none and @is_stand_in(version.page, document) {
+    fail Unavailable { reason: "can't get {version}: it leads to today's {document.path}" }
+  }
+
+  // A revision's links were written for the page's own address, and not for the archive's.
+  base = if version.revision is none { document.path } else { version.page }
+  id = element_id else return (base, document.outline.content())
   pieces = document.outline.element(id)
     else fail Unavailable { reason: "{version} has no element with the id {id}" }
-  (document.path, pieces)
+  (base, pieces)
+}
+
+// A withdrawn page and its revisions may all lead to some other page, which would match itself.
+fn Library.is_stand_in(self, page: Str, revision: Document) -> Bool {
+  revision.path != page
+    and @versions.get(Version { page }) is some(:found(today))
+    and today.path == revision.path
 }
 
 fn Library.target_of(self, base: Str, reference: Str) -> Target {

@@ -34,8 +34,8 @@ pub fn gather(site: Site, cache: Cache, catalog: Catalog) -> Library {
 fn fetch(site: Site, cache: Cache, catalog: Catalog, version: Version) -> Fetched {
   // A document is read from what the site has at this version's address.
   claim if result is :found(document) {
-    any up_to_date_page(_, _, path) returned page {
-      path == catalog.path_of(version) and document.outline == outline.read(page.html)
+    any up_to_date_page(_, _, asked) returned page {
+      asked == catalog.path_of(version) and document.outline == outline.read(page.html)
     }
   }
 
@@ -43,14 +43,8 @@ fn fetch(site: Site, cache: Cache, catalog: Catalog, version: Version) -> Fetche
     return :missing(e.reason)
   }
 
-  contents = outline.read(page.html)
-  if version.revision is none {
-    path = site.origin.path_of(page.address) else return :missing("it has left the site")
-    return :found(Document { outline: contents, path })
-  }
-
-  // A revision's links were written for the page's own address, and not for the archive's.
-  :found(Document { outline: contents, path: version.page })
+  path = site.origin.path_of(page.address) else return :missing("it has left the site")
+  :found(Document { outline: outline.read(page.html), path })
 }
 
 // The saved copy is never a fallback. If the site can't confirm it, the page is unavailable.

@@ -16,6 +16,7 @@ type Validator = etag | date | date_of_this_second
 shared type Government {
   history: Map<Text, List<Text>> = Map(),
   redirects: Map<Text, Text> = Map(),
+  redirects_revisions: Bool = false,
   ignores_revisions: Bool = false,
   names_revisions: Bool = true,
   validator: Validator = :etag,
@@ -34,7 +35,7 @@ Government is Peers {
 fn Government.response_to(self, request: PeerRequest) -> FakeResponse {
   path = "/{request.route[1..].join("/")}"
   asked = request.query.get("revision")?.to_int()
-  if asked is none and @redirects.get(path) is some(target) {
+  if (asked is none or @redirects_revisions) and @redirects.get(path) is some(target) {
     return FakeResponse { status: 301, headers: [("location", target)] }
   }
 
@@ -124,6 +125,16 @@ test "one language can be checked, and printed as JSON" {
   })
 }
 
+test "a revision's links start from its page, and not from the archive" {
+  with_site(() => {
+    write_file("catalog.json", catalog_json.replace(`{page}?`, `/archive{page}?`))
+    html = `<a href="form">Apply</a><p data-include="n">`
+    for page in ["/a", "/b", "/archive/a", "/archive/b"] { Peers.history[page] = [html] }
+    publish("/archive/n", "Get £5.")
+    expect check() == CommandResult { stdout: all_up_to_date }
+  })
+}
+
 test "a page is followed to its new address" {
   with_site(() => {
     publish("/new/b", `<p>Call us.<p data-include="../n">`)
@@ -166,6 +177,15 @@ test "nor is a page that names the old revision as well as its own" {
     publish("/b", "Write to us.<meta name=revision content=1>")
     Peers.ignores_revisions = true
     expect_unverified(1, "can't get revision 1 of /b: the site sent revision 2 and 1")
+  })
+}
+
+test "a withdrawn page isn't up to date because it and its revision lead to one other page" {
+  with_site(() => {
+    publish("/withdrawn", "This guidance has been withdrawn.")
+    Peers.redirects["/b"] = "/withdrawn"
+    Peers.redirects_revisions = true
+    expect_unverified(1, "can't get revision 1 of /b: it leads to today's /withdrawn")
   })
 }
 

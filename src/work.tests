@@ -59,6 +59,11 @@ test "a translation without its source revision is unverified" {
     == :unverified("the catalog has no revision for /a")
 }
 
+test "a revision that's still today's page may be found at the page's own address" {
+  site = library([("/a@1", "A"), ("/a", "A")])
+  expect verdict(site, translation("cy", "/a")) == :compared([])
+}
+
 test "a notice's revision doesn't stand in for a source revision that nobody recorded" {
   site = library([("/n@1", "A"), ("/n", "A")])
   expect verdict(site, Translation { ..translation("cy", "/n"), revision: none })

@@ -1,6 +1,8 @@
 // Puts a page together as its readers see it, with every shared notice in its place.
+part proofs/assembly
+
 import ./address { Origin }
-import ./cutter { Cutter }
+import ./cutter { Part }
 import ./outline { Outline, Piece }
 import ./paragraphs { Paragraph }
 
@@ -100,54 +102,118 @@ pub fn Library.lacking(self, edition: Edition, page: Str) -> List<Version> {
 
 // Fails unless the page and all of its notices are there, since a gap could hide a change.
 pub fn Library.assemble(self, edition: Edition, page: Str) -> List<Paragraph> {
-  claim if succeeds { @has_page(edition, page) }
+  claim if succeeds { @document(edition, page) is not none }
+  claim if succeeds { @is_whole(edition, Target { page }, 0) }
+  claim if succeeds {
+    any parts: List<Part> {
+      parts == @spliced(edition, Target { page }, 0) and result == cutter.paragraphs(parts)
+    }
+  }
 
-  var cutter = Cutter(), trail = List<Target>()
-  @splice(edition, Target { page }, edit trail, edit cutter)
-  found = cutter.finish()
+  var trail = List<Target>()
+  found = cutter.paragraphs(@splice(edition, Target { page }, edit trail))
   if found.is_empty() { fail Unavailable { reason: "{page} has no text" } }
   found
 }
 
-pub spec fn Library.has_page(self, edition: Edition, page: Str) -> Bool {
-  match edition {
-    :current => @versions.get(Version { page }) is some(:found(_))
-    :source(revisions) => revisions.get(page) is some(revision)
-      and @versions.get(Version { page, revision }) is some(:found(_))
+// The page as it is today, or in the revision that the translator saw.
+pub spec fn Library.document(self, edition: Edition, page: Str) -> Document? {
+  version = match edition {
+    :current => Version { page }
+    :source(revisions) => Version { page, revision: try revisions.get(page) }
+  }
+
+  if @versions.get(version) is some(:found(document)) { document } else { none }
+}
+
+// The target is there, and so is every notice within it, however deep.
+spec fn Library.is_whole(self, edition: Edition, target: Target, depth: Int) -> Bool {
+  decreases max_notice_depth + 1 - depth
+
+  depth <= max_notice_depth
+    and @document(edition, target.page) is not none
+    and @entries(edition, target, depth > 0) returns entries
+    and every entry in entries {
+      if entry is :notice(inner) { @is_whole(edition, inner, depth + 1) }
+    }
+}
+
+// The target's parts, with those of each notice in its place.
+spec fn Library.spliced(self, edition: Edition, target: Target, depth: Int) -> [Part] {
+  decreases max_notice_depth + 1 - depth
+
+  if depth <= max_notice_depth and @entries(edition, target, depth > 0) returns entries {
+    entries.flat_map(entry => match entry {
+      :part(part) => [part]
+      :notice(inner) => @spliced(edition, inner, depth + 1)
+    })
+  } else {
+    []
   }
 }
 
 // `trail` leads from the page to the notice that embeds `target`.
-fn Library.splice(
-  self,
-  edition: Edition,
-  target: Target,
-  edit trail: List<Target>,
-  edit cutter: Cutter,
-) {
-  claim if succeeds { @has_page(edition, target.page) }
+fn Library.splice(self, edition: Edition, target: Target, edit trail: List<Target>) -> List<Part> {
+  claim if succeeds { trail.size == old trail.size }
+  claim if succeeds { @is_whole(edition, target, old trail.size) }
+  claim if succeeds { result == @spliced(edition, target, old trail.size) }
 
   if trail.has(target) { fail Unavailable { reason: "{target} includes itself" } }
   if trail.size > max_notice_depth {
     fail Unavailable { reason: "{target} is more than {max_notice_depth} notices deep" }
   }
 
-  (base, pieces) = @look_up(target.version_in(edition), target.id)
-  notice: Text? = if trail.is_empty() { none } else { "{target}" }
+  entries = @entries(edition, target, not trail.is_empty())
   trail.push(target)
-  for piece in pieces {
-    match piece {
-      :text(text) => cutter.add_text(text, notice)
-      // A link within the page stays the same if the page gets a new address.
-      :link(link) if link.starts_with("#") => cutter.add_link(link)
-      :link(link) => cutter.add_link(@origin.resolve(base, link))
-      :open(block) => cutter.open(block)
-      :close(_) => cutter.close()
-      :embed(reference) => @splice(edition, @target_of(base, reference), edit trail, edit cutter)
+  var parts = List<Part>()
+  for entry in entries {
+    match entry {
+      :part(part) => parts.push(part)
+      :notice(inner) => parts.append(@splice(edition, inner, edit trail))
     }
   }
 
   _ = trail.pop()
+  parts
+}
+
+// What a target holds, before its notices are filled in.
+type Entry = part(Part) | notice(Target)
+
+fn Library.entries(self, edition: Edition, target: Target, is_notice: Bool) -> List<Entry> {
+  // Nothing is left out, and it's all from this edition.
+  claim if succeeds {
+    @document(edition, target.page) is some(document)
+      and (if target.id is some(id) {
+        document.outline.element(id)
+      } else {
+        document.outline.content()
+      }) is some(pieces)
+      and result.size == pieces.size
+      and every at, piece in pieces {
+        base = if edition is :current { document.path } else { target.page }
+        match piece {
+          :text(text) => result[at] is :part(:text(same, _)) and same == text
+          :link(link) => result[at] is :part(:link(address))
+            and address == if link.starts_with("#") { link } else { @origin.resolve(base, link) }
+          :open(block) => result[at] == :part(:open(block))
+          :close(_) => result[at] == :part(:close)
+          :embed(reference) => result[at] == :notice(@target_of(base, reference))
+        }
+      }
+  }
+
+  (base, pieces) = @look_up(target.version_in(edition), target.id)
+  notice: Text? = if is_notice { "{target}" } else { none }
+  pieces.map(piece => match piece {
+    :text(text) => :part(:text(text, notice))
+    // A link within the page stays the same if the page gets a new address.
+    :link(link) if link.starts_with("#") => :part(:link(link))
+    :link(link) => :part(:link(@origin.resolve(base, link)))
+    :open(block) => :part(:open(block))
+    :close(_) => :part(:close)
+    :embed(reference) => :notice(@target_of(base, reference))
+  })
 }
 
 fn Target.version_in(self, edition: Edition) -> Version {

@@ -42,8 +42,30 @@ pub fn Catalog.path_of(self, version: Version) -> Text {
 pub fn Translation.original_path(self, origin: Origin) -> Text { origin.resolve("/", @original) }
 
 pub fn Translation.source(self, origin: Origin) -> Edition {
+  claim result is :source(revisions) and revisions.get(@original_path(origin)) == @revision
+
+  // Each notice has the revision that the catalog gives it, and none is made up.
+  claim result is :source(revisions) and every page, _ in @notices {
+    origin.resolve("/", page) == @original_path(origin) or revisions.has(origin.resolve("/", page))
+  }
+
+  claim result is :source(revisions) and every path, revision in revisions {
+    path == @original_path(origin)
+      or any page, listed in @notices { origin.resolve("/", page) == path and listed == revision }
+  }
+
   var revisions = Map<Text, Text>()
-  for page, revision in @notices { revisions[origin.resolve("/", page)] = revision }
+  for page, revision in @notices {
+    invariant every done, _ in @notices {
+      _rest.has(done) or revisions.has(origin.resolve("/", done))
+    }
+
+    invariant every path, given in revisions {
+      any done, listed in @notices { origin.resolve("/", done) == path and listed == given }
+    }
+
+    revisions[origin.resolve("/", page)] = revision
+  }
 
   // Only `revision` speaks for the original, even if it's listed as a notice too.
   original = @original_path(origin)

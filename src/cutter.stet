@@ -6,12 +6,16 @@ import ./paragraphs { Paragraph }
 // Labels and lead-ins, such as "If you're single:", rank below h6.
 const label_level = 7
 
+// A piece of a page whose notices are filled in and whose links are resolved. `notice` is the one
+// that the text comes from, or none if it's the page's own.
+pub type Part = text(Text, notice: Text?) | link(Text) | open(Block) | close
+
 data Heading { level: Int, text: Text }
 
 // A block that hasn't closed yet, and the headings that were in force when it opened.
 data Scope { block: Block, headings: List<Heading> }
 
-pub type Cutter {
+type Cutter {
   done: List<Paragraph> = [],
   scopes: List<Scope> = [],
   headings: List<Heading> = [],
@@ -21,17 +25,27 @@ pub type Cutter {
   notices: List<Text> = [],
 }
 
-pub fn Cutter.new() -> Cutter { Cutter {} }
+pub fn paragraphs(parts: [Part]) -> List<Paragraph> {
+  var cutter = Cutter {}
+  for part in parts {
+    match part {
+      :text(text, notice) => cutter.add_text(text, notice)
+      :link(target) => cutter.links.push(target)
+      :open(block) => cutter.open(block)
+      :close => cutter.close()
+    }
+  }
 
-// `notice` is the one that the text comes from, or none if it's the page's own.
-pub fn Cutter.add_text(edit self, text: Str, notice: Str?) {
+  cutter.cut(:plain)
+  take cutter.done
+}
+
+fn Cutter.add_text(edit self, text: Str, notice: Str?) {
   @text.add(text)
   if notice is some(name) and not unicode.trim(text).is_empty() { @notices.push_unique(name) }
 }
 
-pub fn Cutter.add_link(edit self, take target: Text) { @links.push(target) }
-
-pub fn Cutter.open(edit self, block: Block) {
+fn Cutter.open(edit self, block: Block) {
   if @is_in_one_line() {
     @text.add(" ")
   } else if not unicode.trim(@text).is_empty() {
@@ -43,7 +57,7 @@ pub fn Cutter.open(edit self, block: Block) {
   @scopes.push(Scope { block, headings: @headings })
 }
 
-pub fn Cutter.close(edit self) {
+fn Cutter.close(edit self) {
   scope = @scopes.pop() else panic("an outline's blocks are balanced")
   if scope.block is :cell { @text.add(" |") }
   if @is_in_one_line() { return @text.add(" ") }
@@ -51,11 +65,6 @@ pub fn Cutter.close(edit self) {
   @cut(scope.block)
   if scope.block is :section { @headings = scope.headings }
   if scope.block is :list { @end_headings_from(label_level + @list_depth()) }
-}
-
-pub fn Cutter.finish(take self) -> List<Paragraph> {
-  @cut(:plain)
-  take @done
 }
 
 // A row is one paragraph whatever its cells hold, or cells that traded figures would look moved.

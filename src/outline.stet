@@ -25,6 +25,14 @@ pub type Outline {
 // Leaves out the site's menus and footers, if the page marks its main content. A notice is kept
 // wherever it is, since a banner often comes before the main content.
 pub fn Outline.content(self) -> List<Piece> {
+  claim every piece in @pieces {
+    if piece is :embed(_) { result.has(piece) }
+  }
+
+  claim every at, piece in @pieces {
+    if @mains.is_empty() or @mains.any(span => span.start <= at < span.end) { result.has(piece) }
+  }
+
   if @mains.is_empty() { return @pieces }
 
   var kept = List<Piece>(), done = 0
@@ -38,6 +46,10 @@ pub fn Outline.content(self) -> List<Piece> {
 }
 
 fn notices_in(pieces: [Piece]) -> List<Piece> {
+  claim every piece in pieces {
+    if piece is :embed(_) { result.has(piece) }
+  }
+
   var notices = List<Piece>()
   for piece in pieces {
     if piece is :embed(_) { notices.extend([:open(:section), piece, :close(:section)]) }

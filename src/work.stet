@@ -29,6 +29,15 @@ pub fn verdict(library: Library, translation: Translation) -> Verdict {
   // Without a page that says it's the source revision, a translation is unverified.
   claim result is :unverified(_) or has_source(library, translation)
 
+  // Otherwise it has all the changes between what the translator saw and what readers see today.
+  spec path = translation.original_path(library.origin)
+  claim if library.assemble(translation.source(library.origin), path) returns source
+      and library.assemble(:current, path) returns current {
+    result is :compared(changes) and changes == compare.changes(source, current)
+  } else {
+    result is :unverified(_)
+  }
+
   page = translation.original_path(library.origin)
   source = library.assemble(translation.source(library.origin), page) catch e {
     return :unverified(e.reason)

@@ -67,3 +67,58 @@ test "a page with a gap in it is unavailable" {
     == ["https://other.example/n isn't on the site"]
   expect cut("<main><script>draw()</script></main>") == ["/a has no text"]
 }
+
+test "a notice's id can be percent-encoded, and a notice can be used twice" {
+  embed = `<p data-include="/n#cyfradd-t%C5%B7">`
+  expect assembled([("/a", embed + embed), ("/n", `<p>Other<p id="cyfradd-tŷ">£5`)])
+    == ["£5 @/n#cyfradd-tŷ", "£5 @/n#cyfradd-tŷ"]
+}
+
+// ## Losing nothing
+
+type Tag = p | div | span | h2 | section | ul | li | dl | dt | dd | table | caption | tr | td | del
+type Markup = start(Tag) | end(Tag) | number | lead_in | picture | link | frame | notice
+
+// The numbers and the links that a page's readers get, in order.
+data Seen { numbers: List<Text> = [], links: List<Text> = [] }
+
+// Each number and link is named for `prefix` and its position. `notice` is what /n holds, if this
+// page may embed it.
+fn written(markup: [Markup], prefix: Str, notice: Seen?) -> (Text, Seen) {
+  var html = "", seen = Seen {}
+  for at, item in markup {
+    name = "{prefix}{at}"
+    html.add(match item {
+      :start(tag) => "<{tag.name}>"
+      :end(tag) => "</{tag.name}>"
+      :number => " {name} "
+      :lead_in => " {name} :"
+      :picture => "<img alt={name}>"
+      :link => "<a href=/{name}></a>"
+      :frame => "<iframe src=/{name}></iframe>"
+      :notice => if notice is none { "" } else { "<b data-include=/n></b>" }
+    })
+
+    if item is :number | :lead_in | :picture { seen.numbers.push(name) }
+    if item is :link | :frame { seen.links.push("/{name}") }
+    if item is :notice and notice is some(inner) {
+      seen = Seen { numbers: seen.numbers + inner.numbers, links: seen.links + inner.links }
+    }
+  }
+
+  (html, seen)
+}
+
+test "every number and link of a page and its notice is in a paragraph, whatever the markup" (
+  page: [Markup],
+  notice: [Markup],
+) {
+  (notice_html, in_notice) = written(notice, "2", none)
+  (page_html, expected) = written(page, "1", in_notice)
+  site = library([("/a", "<main>Title {page_html}</main>"), ("/n", notice_html)])
+  contents = site.assemble(:current, "/a").map(paragraph => paragraph.content)
+  text = contents.map(content => content.text).join(" ")
+  links = contents.flat_map(content => content.figures).filter(figure => figure.kind is :link)
+  expect text.words().filter(word => word[0].is_digit()).map(word => "{word}") == expected.numbers
+  expect links.map(link => link.text) == expected.links
+}

@@ -67,7 +67,8 @@ fn run(options: Options) -> Outcome {
   listed = read_catalog(options)
   saved = cache.open(options.cache?.path() else ".outdated-cache") catch e { fail bad_input("{e}") }
 
-  lists = work.lists(crawl.gather(pages, saved, listed), listed.translations)
+  library = crawl.gather(pages, saved, listed)
+  lists = work.lists(work.findings(library, listed.translations))
   output = if options.json { report.as_json(lists) } else { report.as_text(lists) }
   io.with_stdout(add => add(output)) catch e {
     fail Failure { outcome: :output_lost, message: "the output is incomplete: {e.text()}" }

@@ -3,10 +3,10 @@ import ./fixtures { library }
 
 fn lists_for(source: Str, current: Str) -> List<WorkList> {
   site = library([("/a@1", source), ("/a", current), ("/n", "Get £6 or £9.")])
-  work.lists(site, [
+  work.lists(work.findings(site, [
     Translation { language: "cy", page: "/cy/a", original: "/a", revision: "1" },
     Translation { language: "pl", page: "/pl/a", original: "/a" },
-  ])
+  ]))
 }
 
 test "the text says where each change is, and which figures differ" {

@@ -7,6 +7,8 @@ import ./figures { priority }
 // A translation with no changes is up to date.
 pub type Verdict = compared(List<Change>) | unverified(Text)
 
+pub data Finding { translation: Translation, verdict: Verdict }
+
 pub data Task { translation: Translation, change: Change }
 pub data Unverified { translation: Translation, reason: Text }
 
@@ -47,28 +49,97 @@ pub fn verdict(library: Library, translation: Translation) -> Verdict {
   :compared(compare.changes(source, current))
 }
 
-// Returns a list for each language, in the order of their names.
-pub fn lists(library: Library, translations: [Translation]) -> List<WorkList> {
-  claim every list in result { is_ranked(list.tasks) }
-
-  var by_language = Map<Text, WorkList>()
-  for translation in translations {
-    language = translation.language
-    edit list = by_language.get_or_insert(language, WorkList { language })
-    list.record(translation, verdict(library, translation))
+pub fn findings(library: Library, translations: [Translation]) -> List<Finding> {
+  claim result.size == translations.size
+  claim every at, translation in translations {
+    identical(result[at].translation, translation)
+      and result[at].verdict == verdict(library, translation)
   }
 
-  for _, edit list in by_language { rank(edit list.tasks) }
-  by_language.values().sorted_by(list => list.language[..])
+  translations.map(translation => Finding { translation, verdict: verdict(library, translation) })
 }
 
-fn WorkList.record(edit self, translation: Translation, take outcome: Verdict) {
-  match take outcome {
+// Returns a list for each language, in the order of their names.
+pub fn lists(found: [Finding]) -> List<WorkList> {
+  claim every finding in found {
+    any list in result { list.language == finding.translation.language }
+  }
+
+  claim every later in 0..result.size {
+    every earlier in 0..later { result[earlier].language < result[later].language }
+  }
+
+  claim every list in result { is_ranked(list.tasks) }
+  claim every list in result {
+    list.is_for(found.filter(finding => finding.translation.language == list.language))
+  }
+
+  languages = Set.of(found.map(finding => finding.translation.language[..])).keys().sorted()
+  languages.map(language => WorkList(language, found))
+}
+
+// Each translation is where its verdict says, once, and there's a task for each of its changes.
+pub spec fn WorkList.is_for(self, found: [Finding]) -> Bool {
+  identical(@up_to_date, found.filter(f => f.verdict is :compared([])).map(f => f.translation))
+    and identical(
+      @outdated,
+      found.filter(f => f.verdict is :compared([_, ..])).map(f => f.translation),
+    )
+    and identical(@unverified, found.flat_map(f => f.doubts()))
+    and is_permutation(@tasks, found.flat_map(f => f.tasks()))
+}
+
+spec fn Finding.doubts(self) -> [Unverified] {
+  if @verdict is :unverified(reason) {
+    [Unverified { translation: @translation, reason }]
+  } else {
+    []
+  }
+}
+
+spec fn Finding.tasks(self) -> [Task] {
+  if @verdict is :compared(changes) {
+    changes.map(change => Task { translation: @translation, change })
+  } else {
+    []
+  }
+}
+
+fn WorkList.new(language: Str, found: [Finding]) -> WorkList {
+  claim result.language == language and is_ranked(result.tasks)
+  claim result.is_for(found.filter(finding => finding.translation.language == language))
+
+  var list = WorkList { language }
+  for at, finding in found {
+    spec own = found[..at].filter(f => f.translation.language == language)
+
+    invariant list.language == language
+    invariant identical(
+      list.up_to_date,
+      own.filter(f => f.verdict is :compared([])).map(f => f.translation),
+    )
+    invariant identical(
+      list.outdated,
+      own.filter(f => f.verdict is :compared([_, ..])).map(f => f.translation),
+    )
+    invariant identical(list.unverified, own.flat_map(f => f.doubts()))
+    invariant identical(list.tasks, own.flat_map(f => f.tasks()))
+
+    if finding.translation.language == language { list.record(finding) }
+  }
+
+  rank(edit list.tasks)
+  list
+}
+
+fn WorkList.record(edit self, finding: Finding) {
+  translation = finding.translation
+  match finding.verdict {
     :unverified(reason) => @unverified.push(Unverified { translation, reason })
-    :compared(changes) if changes.is_empty() => @up_to_date.push(translation)
+    :compared([]) => @up_to_date.push(translation)
     :compared(changes) => {
       @outdated.push(translation)
-      for change in take changes { @tasks.push(Task { translation, change }) }
+      @tasks.append(changes.map(change => Task { translation, change }))
     }
   }
 }

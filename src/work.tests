@@ -19,11 +19,25 @@ test "each language's work is ranked across its pages" {
     ("/b@1", "<p>Apply by 5 May.<p>Get £5."),
     ("/b", "<p>Apply by 6 May.<p>Get £6."),
   ])
-  found = lists(site, [translation("pl", "/b"), translation("cy", "/a"), translation("cy", "/b")])
+  found = lists(findings(site, [
+    translation("pl", "/b"),
+    translation("cy", "/a"),
+    translation("cy", "/b"),
+  ]))
   expect found.map(list => list.language) == ["cy", "pl"]
   expect tasks_of(found[0])
     == ["amount /cy/b", "deadline /cy/b", "number /cy/a", "link /cy/a", "wording /cy/a"]
   expect tasks_of(found[1]) == ["amount /pl/b", "deadline /pl/b"]
+}
+
+test "work of one kind is in the order of the catalog, then of the page, with removals last" {
+  pages = ["/b", "/a"]
+  (was, now) = ("<p>Fee £9.<p>Get £1.<p>Pay £2.", "<p>Pay £4.<p>Get £3.")
+  site = library([("/a@1", was), ("/a", now), ("/b@1", was), ("/b", now)])
+  found = lists(findings(site, pages.map(page => translation("cy", page))))
+  expect found[0].tasks.map(
+    task => "{task.translation.page} {task.change.passage.before[0].content.text}"
+  ) == pages.flat_map(page => ["Pay £2.", "Get £1.", "Fee £9."].map(text => "/cy{page} {text}"))
 }
 
 test "a changed notice reaches every page that includes it, however indirectly" {
@@ -40,7 +54,7 @@ test "a changed notice reaches every page that includes it, however indirectly" 
   ])
   var b = translation("cy", "/b")
   b.notices["/a"] = "1"
-  found = lists(site, [translation("cy", "/a"), b, translation("cy", "/c")])
+  found = lists(findings(site, [translation("cy", "/a"), b, translation("cy", "/c")]))
   expect tasks_of(found[0]) == ["amount /cy/a", "amount /cy/b"]
   expect found[0].up_to_date == [translation("cy", "/c")]
 }

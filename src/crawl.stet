@@ -49,6 +49,7 @@ fn fetch(site: Site, cache: Cache, catalog: Catalog, version: Version) -> Fetche
 
 // The saved copy is never a fallback. If the site can't confirm it, the page is unavailable.
 fn up_to_date_page(site: Site, cache: Cache, path: Str) -> Page {
+  claim before Site.fetch(_, asked, _) { asked == path }
   claim if succeeds { Site.fetch returned _ }
   claim if succeeds {
     every Site.fetch(_, _, asked_about) returned answer {

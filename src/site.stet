@@ -32,6 +32,20 @@ pub fn Site.fetch(self, path: Str, saved: Page?) -> Answer {
 
   claim if succeeds { Site.get returned _ }
 
+  // Any other page is one that the site has just sent.
+  claim if succeeds and result is :fresh(page) {
+    last Site.get returned response and response.status == 200 and page.html == response.body
+  }
+
+  // It asks about this path, and about no other copy than the saved one.
+  claim before Site.get(_, asked, conditions) {
+    asked == path and every (header, value) in conditions {
+      saved is some(page)
+        and ((header == "if-none-match" and value == page.etag)
+          or (header == "if-modified-since" and value == page.last_modified))
+    }
+  }
+
   if saved is some(page) and page.condition() is some(condition) {
     response = @get(path, [condition])
     if response.status != 304 { return :fresh(page_in(response)) }
@@ -49,6 +63,10 @@ fn Page.condition(self) -> (Str, Str)? {
 }
 
 fn Site.get(self, path: Str, conditions: [(Str, Str)]) -> web.Response {
+  claim if succeeds {
+    last web.Client.send returned :response(sent) and identical(result, sent)
+  }
+
   url = @api.site.path_to("{@origin.text}{path}")
     else fail FetchFailure { reason: "it's outside the site" }
 

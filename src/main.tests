@@ -1,5 +1,6 @@
 // These tests run the real main against a fake site, on a simulated machine.
 import codec
+import json { Json }
 import sha256
 import tasks
 import server/scenarios {
@@ -15,6 +16,7 @@ type Validator = etag | date | date_of_this_second
 // `history` has each page's revisions, from 1. A redirect is from a path to a path.
 shared type Government {
   history: Map<Text, List<Text>> = Map(),
+  lost_revisions: Set<(Text, Int)> = Set(),
   redirects: Map<Text, Text> = Map(),
   redirects_revisions: Bool = false,
   ignores_revisions: Bool = false,
@@ -37,6 +39,10 @@ fn Government.response_to(self, request: PeerRequest) -> FakeResponse {
   asked = request.query.get("revision")?.to_int()
   if (asked is none or @redirects_revisions) and @redirects.get(path) is some(target) {
     return FakeResponse { status: 301, headers: [("location", target)] }
+  }
+
+  if asked is some(number) and @lost_revisions.has((path, number)) {
+    return FakeResponse { status: 404 }
   }
 
   revisions = @history.get(path) else return FakeResponse { status: 404 }
@@ -277,6 +283,148 @@ test "two runs can share a cache" {
     runs = simulate(only: [], () => tasks.map_index(2, _ => check()))
     expected = check("--cache unshared")
     expect runs == [expected, expected] and check() == expected
+  })
+}
+
+// ## A site over time, against a model
+
+// Each page is translated, and can be a notice in those before it.
+type Topic = housing | pension | helpline | rates
+type Pounds = Int where 1 <= it <= 3
+
+type Step =
+  | set_amount(Topic, Pounds)
+  | toggle_notice(Topic, Topic)
+  | retranslate(Topic)
+  | lose_latest_revision(Topic)
+  | check
+
+type Steps = List<Step> where it.size <= 12
+
+data Draft { revision: Int, pounds: Pounds, notices: List<Topic> }
+
+// The site at one time, with a draft for each topic.
+type Snapshot = List<Draft>
+
+data Listed is Json {
+  work: List<ListedTask>,
+  unverified: List<ListedDoubt>,
+  outdated: List<Text>,
+  up_to_date: List<Text>,
+}
+
+data ListedTask { page: Text, was: List<Text>, now: List<Text> }
+data ListedDoubt { page: Text }
+
+fn wording(topic: Topic, site: Snapshot) -> Text {
+  "For {topic.name}, get £{site[Int(topic)].pounds}."
+}
+
+fn publish_draft(topic: Topic, site: Snapshot) {
+  embeds = site[Int(topic)].notices.map(notice => "<p data-include=/{notice.name}>")
+  publish("/{topic.name}", "<p>{wording(topic, site)}{embeds.join("")}")
+}
+
+fn shown_on(topic: Topic, site: Snapshot) -> List<Topic> {
+  [topic] + site[Int(topic)].notices.flat_map(notice => shown_on(notice, site))
+}
+
+// Returns what `texts` has more often than `others` does.
+fn excess(take texts: List<Text>, others: [Text]) -> List<Text> {
+  for other in others {
+    if texts.find(other) is some(at) { _ = texts.remove(at) }
+  }
+
+  texts.sorted()
+}
+
+// `seen` has the site as each topic's translator saw it.
+fn write_catalog(seen: [Snapshot]) {
+  translations = Topic.all.map(topic => {
+    site = seen[Int(topic)]
+    notices = Topic.all.map(notice => "\"/{notice.name}\": \"{site[Int(notice)].revision}\"")
+    """
+      \{"language": "cy", "page": "{topic.name}", "original": "/{topic.name}",
+        "revision": "{site[Int(topic)].revision}", "notices": \{{notices.join(",")}}}
+      """
+  })
+
+  write_file(
+    "catalog.json",
+    `{"revision_address": "{page}?revision={revision}", "translations": [`
+      + translations.join(",")
+      + "]}",
+  )
+}
+
+fn expect_lists_as_modeled(seen: [Snapshot], today: Snapshot) {
+  write_catalog(seen)
+  run = check("--json")
+  [listed] = json.decode<List<Listed>>(run.stdout) else panic("there's one language")
+
+  var unverified = List<Text>(), outdated = List<Text>(), up_to_date = List<Text>()
+  for topic in Topic.all {
+    source = seen[Int(topic)]
+    was = shown_on(topic, source).map(shown => wording(shown, source))
+    now = shown_on(topic, today).map(shown => wording(shown, today))
+    is_lost = shown_on(topic, source)
+      .any(shown => Peers.lost_revisions.has(("/{shown.name}", source[Int(shown)].revision)))
+    work = listed.work.filter(task => task.page == topic.name)
+    if is_lost {
+      unverified.push(topic.name)
+      expect work.is_empty()
+      continue
+    }
+
+    if was.sorted() == now.sorted() {
+      up_to_date.push(topic.name)
+    } else {
+      outdated.push(topic.name)
+    }
+
+    expect work.flat_map(task => task.was).sorted() == excess(was, now)
+    expect work.flat_map(task => task.now).sorted() == excess(now, was)
+  }
+
+  expect listed.unverified.map(doubt => doubt.page) == unverified
+  expect listed.outdated == outdated and listed.up_to_date == up_to_date
+  expect run.exit_code == if unverified.size > 0 { 3 } else if outdated.size > 0 { 1 } else { 0 }
+}
+
+test "the lists follow pages and notices as they're edited, retranslated and lost" (
+  steps: Steps,
+  validator: Validator,
+) {
+  with_site(() => {
+    Peers.validator = validator
+    embedded: List<List<Topic>> = [[:helpline], [:helpline], [:rates], []]
+    var today: Snapshot = embedded.map(notices => Draft { revision: 1, pounds: 1, notices })
+    for topic in Topic.all { publish_draft(topic, today) }
+    var seen = Topic.all.map(_ => today)
+    for step in steps + [:check] {
+      match step {
+        :set_amount(topic, pounds) => {
+          today[Int(topic)].pounds = pounds
+          today[Int(topic)].revision += 1
+          publish_draft(topic, today)
+        }
+        :toggle_notice(topic, notice) => if Int(topic) < Int(notice) {
+          edit draft = today[Int(topic)]
+          if draft.notices.has(notice) {
+            draft.notices.retain(other => other != notice)
+          } else {
+            draft.notices.push(notice)
+          }
+
+          draft.revision += 1
+          publish_draft(topic, today)
+        }
+        :retranslate(topic) => seen[Int(topic)] = today
+        :lose_latest_revision(topic) =>
+          _ = Peers.lost_revisions.add(("/{topic.name}", today[Int(topic)].revision))
+        :check => expect_lists_as_modeled(seen, today)
+      }
+    }
   })
 }
 

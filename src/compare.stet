@@ -59,6 +59,7 @@ pub fn changes(source: [Paragraph], current: [Paragraph]) -> List<Change> {
       }
     }
   } by {
+    // Had it only moved, the other version would have its figures.
     moves.is_in_both(p, source, current)
     prove says(current, figure) or every passage in passages { not says(passage.after, figure) }
   }
@@ -70,6 +71,7 @@ pub fn changes(source: [Paragraph], current: [Paragraph]) -> List<Change> {
       }
     }
   } by {
+    // Had it only moved, the other version would have its figures.
     moves.is_in_both(p, source, current)
     prove says(source, figure) or every passage in passages { not says(passage.before, figure) }
   }
@@ -139,7 +141,18 @@ fn line_up(source: [Paragraph], current: [Paragraph]) -> List<Passage> {
 
   rest = moves.unsettled(source, current)
   groups = completed(align.groups(rest.before, rest.after), rest.before.size, rest.after.size)
-  passages_of(groups, rest)
+  passages = passages_of(groups, rest)
+
+  // The prover needs to be led from each paragraph's position to its group's passage.
+  prove every at in 0..rest.before.size {
+    any passage in passages { passage.before.has(rest.before[at]) }
+  }
+
+  prove every at in 0..rest.after.size {
+    any passage in passages { passage.after.has(rest.after[at]) }
+  }
+
+  passages
 }
 
 fn passages_of(groups: [Group], rest: Unsettled) -> List<Passage> {

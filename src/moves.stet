@@ -41,11 +41,10 @@ pub fn unsettled(source: [Paragraph], current: [Paragraph]) -> Unsettled {
   }
 
   census = Census(source, current)
-  before = source.filter(paragraph => not census.is_settled(paragraph))
-  after = current.filter(paragraph => not census.is_settled(paragraph))
-  prove before == source.filter(p => not only_moved(p, source, current))
-  prove after == current.filter(p => not only_moved(p, source, current))
-  Unsettled { before, after }
+  Unsettled {
+    before: source.filter(paragraph => not census.is_settled(paragraph)),
+    after: current.filter(paragraph => not census.is_settled(paragraph)),
+  }
 }
 
 data Placed { headings: List<Text>, content: Content }

@@ -20,9 +20,7 @@ pub proof fn notice_reaches_page(
 
   if chain.size > 1 {
     prove library.holds(edition, chain[0], depth, :notice(chain[1]))
-    prove library.is_whole(edition, chain[1], depth + 1)
     notice_reaches_page(library, edition, chain[1..], depth + 1, part)
-    prove library.spliced(edition, chain[1], depth + 1).has(part)
   }
 }
 

@@ -40,6 +40,7 @@ spec fn are_at(picked: [Paragraph], all: [Paragraph], positions: [Size]) -> Bool
   picked.size == positions.size and every i, at in positions { all.get(at) == picked[i] }
 }
 
+// `picks` has the paragraphs at each group's `places`, on one side.
 proof fn side_adds_up(
   places: [List<Size>],
   picks: [List<Paragraph>],
@@ -53,26 +54,21 @@ proof fn side_adds_up(
   claim picks.sum(picked => times_given(picked, figure)) == times_given(all, figure)
 
   spec flat = places.flat_map(positions => positions)
-  prove every i, positions in places {
-    times_given(picks[i], figure) == positions.sum(at => times_at(all, at, figure))
-  }
 
   prove picks.sum(picked => times_given(picked, figure))
     == places.sum(positions => positions.sum(at => times_at(all, at, figure)))
   sum_by_pieces(flat, places, at => times_at(all, at, figure))
   each_once_adds_up(flat, all.size, at => times_at(all, at, figure))
-  prove range_list(0, all.size).sum(at => times_at(all, at, figure)) == times_given(all, figure)
 }
 
 proof fn each_once_adds_up(positions: [Size], size: Int, weight: fn(Int) -> Int) {
   require has_each_once(positions, size), 0 <= size <= 1 << 56
   claim positions.sum(at => weight(at)) == range_list(0, size).sum(weight)
 
-  prove every at in positions { at < size }
-
   sum_below(positions, size, size, weight)
 }
 
+// By induction, over the positions below `end`.
 proof fn sum_below(positions: [Size], size: Int, end: Int, weight: fn(Int) -> Int) {
   require has_each_once(positions, size), 0 <= end <= size <= 1 << 56
   decreases end

@@ -27,9 +27,12 @@ SPEC.md is a brief, so these were decided here. The owner may want them otherwis
 2. If a number changed, its passage is on my list.
 3. A change to a shared notice is on the list for every page that includes it.
 4. A translation whose source revision can't be had is marked unverified, and never up to date.
-5. Changed amounts, deadlines and links come before changes in wording, and ranking loses nothing.
+5. Changed amounts come first, then deadlines, other numbers, links and wording, and ranking loses
+   nothing.
 6. Skipping unchanged pages never hides a change: a saved copy is used only when the site has just
    said that it's still good.
+7. Each translation is in its language's list once, with all of its changes. Exit code 0 means that
+   all were compared, and none had a change.
 
 ## Other rules
 - Only the text in `<main>` is compared, with any notices outside it. A page with no `<main>` is

@@ -64,24 +64,56 @@ A query works too, as in `{page}?revision={revision}`.
   notice that the server has already pasted in is compared like any other text.
 
 ## What's proved
-These hold for any two lists of paragraphs, however they get lined up:
+The proofs are about runs that finish. One that hits a bug stops with exit code 101.
+
+**Comparing.** These hold for any two lists of paragraphs, however they get lined up.
 - A paragraph that only moved is never marked: that is, one that's on the page as many times as
   before. If another has the same wording with other figures, this covers only moves that keep it
   under the same headings.
 - If an amount, a deadline, a number or a link is new to the page or gone from it, its paragraph is
   marked, and is ranked at least as high as that kind of figure.
-- Every paragraph that didn't only move is in some passage, and a passage is marked if its text or
-  its figures differ.
+- If the page gives a figure more or less often than it did, the changes account for the whole
+  difference, and one of them is ranked at least that high. So a new value is marked even if it was
+  already elsewhere on the page. This rests on no paragraph being lined up twice, which is checked
+  on every call.
+- Every paragraph that didn't only move is in some passage, and a passage is marked exactly when its
+  text or its figures differ.
 
-And of the rest:
-- A translation is unverified unless its source revision is in the catalog and among the pages that
-  were fetched.
-- Amounts come first, then deadlines, other numbers, links and wording, and ranking drops no task.
-- A saved page is used only when the site has just answered 304 for the same address.
+Figures that trade places are each given as often as before, so that they're marked is only tested.
+
+**Notices and revisions.**
+- A translation is compared only if its page and every notice within it, however deep, were fetched
+  both as they are today and at the revisions that the catalog gives. Otherwise it's unverified.
+- A revision is used only if it names itself, and no other revision.
+- Each version of the page is put together with all the text and links of each of those notices,
+  and the translation's changes are those between the two. So a notice's change reaches every page
+  that includes it. Finding the notices in HTML, following their addresses, and cutting the result
+  into paragraphs are only tested.
+
+**The lists and the exit code.**
+- Each language has one list. Each translation that you asked for is in its language's list once,
+  as up to date, outdated or unverified, and there's one task for each of its changes.
+- Amounts come first, then deadlines, other numbers, links and wording.
+- The JSON has each task in that order, with its kind, page, old text and new text, and the pages
+  that are outdated, unverified and up to date. The text has each task with its number and its old
+  and new text, and each unverified translation. That report is what's printed.
+- Apart from `--help`, exit code 0 means that every translation was compared and none had a change.
+  1 means that all were compared and some had, and 3 that some weren't compared.
+
+**Skipping unchanged pages.** A page is either one that the site has just sent with status 200, or
+the saved copy, when the site has just answered 304 for the same address. The request's headers are
+only tested. The site is trusted to answer truly, and the cache folder to hold what was saved.
 
 ## What's only tested
-Reading HTML into paragraphs, recognizing figures, pairing paragraphs through splits and rewording,
-catching amounts that trade headings, carrying a notice's change to every page, checking that the
-site sent the right revision, and the printed lists. The tests run the whole command against a fake
-site, with network and disk failures, and the built program against a real server: on 5,000
-translations (about 2 s), and on a page of 10,000 reworded paragraphs (about 6 s).
+- Reading HTML into paragraphs, and recognizing figures. Generated markup loses no number or link.
+- Pairing paragraphs through splits and rewording, and catching figures that trade places. Generated
+  pages with only a few different values cover those. Pairing is a guess: if "Carer £2" goes while
+  "Couple £2" comes, that's listed, but as a change in wording.
+- That every page that's needed gets fetched and is filed under its own version, and that a
+  translation is compared when they're all there. The whole command runs against a model of a site
+  whose pages and notices are edited, retranslated and lost, with one cache throughout.
+- Reading the catalog, redirects, the order of work of one kind, and the rest of the report: its
+  layout, counts, headings, reasons and lines of figures.
+
+The tests also run the command with network and disk failures, and the built program against a real
+server: on 5,000 translations (about 2 s), and on a page of 10,000 reworded paragraphs (about 7 s).

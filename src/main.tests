@@ -13,12 +13,15 @@ with scenarios
 
 type Validator = etag | date | date_of_this_second
 
+// Where a revision is served from, once its page has been redirected.
+type OldRevision = in_place | at_target | at_revision_of_target
+
 // `history` has each page's revisions, from 1. A redirect is from a path to a path.
 shared type Government {
   history: Map<Text, List<Text>> = Map(),
   lost_revisions: Set<(Text, Int)> = Set(),
   redirects: Map<Text, Text> = Map(),
-  redirects_revisions: Bool = false,
+  old_revision: OldRevision = :in_place,
   ignores_revisions: Bool = false,
   names_revisions: Bool = true,
   validator: Validator = :etag,
@@ -37,8 +40,14 @@ Government is Peers {
 fn Government.response_to(self, request: PeerRequest) -> FakeResponse {
   path = "/{request.route[1..].join("/")}"
   asked = request.query.get("revision")?.to_int()
-  if (asked is none or @redirects_revisions) and @redirects.get(path) is some(target) {
-    return FakeResponse { status: 301, headers: [("location", target)] }
+  if (asked is none or @old_revision is not :in_place) and @redirects.get(path) is some(target) {
+    query = if @old_revision is :at_revision_of_target and asked is some(number) {
+      "?revision={number}"
+    } else {
+      ""
+    }
+
+    return FakeResponse { status: 301, headers: [("location", "{target}{query}")] }
   }
 
   if asked is some(number) and @lost_revisions.has((path, number)) {
@@ -190,8 +199,17 @@ test "a withdrawn page isn't up to date because it and its revision lead to one 
   with_site(() => {
     publish("/withdrawn", "This guidance has been withdrawn.")
     Peers.redirects["/b"] = "/withdrawn"
-    Peers.redirects_revisions = true
+    Peers.old_revision = :at_target
     expect_unverified(1, "can't get revision 1 of /b: it leads to today's /withdrawn")
+  })
+}
+
+test "nor because the redirect keeps the query, and the other page has such a revision" {
+  with_site(() => {
+    publish("/withdrawn", "This guidance has been withdrawn.")
+    Peers.redirects["/b"] = "/withdrawn"
+    Peers.old_revision = :at_revision_of_target
+    expect_unverified(1, "can't get revision 1 of /b: it leads to /withdrawn?revision=1")
   })
 }
 

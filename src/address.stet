@@ -24,6 +24,16 @@ pub fn Origin.path_of(self, whole: Str) -> Text? {
   if path.starts_with("/") { path } else { none }
 }
 
+// Returns the paths that name the same page as `path`. Many sites add or drop a final slash.
+pub fn spellings(path: Str) -> List<Text> {
+  bare = path.cut('?').0
+  other = if bare.ends_with("/") { "{bare.trim_suffix("/")}" } else { "{bare}/" }
+  [path, "{other}{path[bare.size..]}"]
+}
+
+expect spellings("/a") == ["/a", "/a/"]
+expect spellings("/a/?b=/") == ["/a/?b=/", "/a?b=/"]
+
 test "every way of writing a page on the site gives its path" {
   origin = Origin.of("https://gov.example/guides") else panic("it's a URL")
   expect origin.resolve("/a/b", each("c", " /a/c", "../a/c", "https://gov.example/a/c")) == "/a/c"

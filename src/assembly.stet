@@ -34,9 +34,13 @@ pub type Library {
     if fetched is :found(document) { is_genuine(document, version) }
   }
 
-// A revision names itself, and no other.
+// A revision is one of the page that was asked for. It names itself, and no other.
 pub spec fn is_genuine(document: Document, version: Version) -> Bool {
-  if version.revision is some(revision) { document.outline.revisions == [revision] } else { true }
+  if version.revision is some(revision) {
+    address.spellings(version.page).has(document.path) and document.outline.revisions == [revision]
+  } else {
+    true
+  }
 }
 
 pub fn Library.new(take origin: Origin) -> Library { Library { origin } }

@@ -213,6 +213,23 @@ test "nor because the redirect keeps the query, and the other page has such a re
   })
 }
 
+test "wherever a page or a notice is redirected, no other page stands in for its revision" {
+  with_site(() => {
+    (moved, count) = each(("/b", 1), ("/n", 3))
+    publish("/other", "Get £6.")
+    if each(false, true) { publish("/other", "Get £7.") }
+    Peers.redirects[moved] = "/other"
+    Peers.old_revision = each(:at_target, :at_revision_of_target)
+
+    // Once the pages embed the other one, nothing asks for today's /n.
+    if each(false, true) {
+      for page in ["/a", "/b"] { publish(page, `<p data-include="/other">`) }
+    }
+
+    expect_unverified(count, "can't get revision 1 of {moved}: ")
+  })
+}
+
 test "nothing is up to date while the site is down" {
   with_site(() => {
     expect check().exit_code == 0

@@ -19,8 +19,9 @@ SPEC.md is a brief, so these were decided here. The owner may want them otherwis
 4. **How do we know that the site sent the revision we asked for?** A site that ignored the request
    and sent today's page would make every translation look up to date. So a revision has to name
    itself in `<meta name="revision">`, and no other revision, or it counts as unavailable. So
-   does one that's redirected to the very address that today's page is redirected to. But if a site
-   answers both with one error page, with status 200 and that revision's name, there's no telling.
+   does one that's redirected, other than to its own page or by a final slash, since a withdrawn
+   page can't be told from a renamed one. Put a renamed page's new path in the catalog. But if a
+   site answers both with one error page, with status 200 and that revision's name, there's no telling.
 
 ## Rules that must always hold
 1. I'm never asked to retranslate a paragraph that only moved.

@@ -21,7 +21,7 @@ Version is Shown {
 // Today's site, or the site as a translator saw it, with the revision of each page.
 pub type Edition = current | source(Map<Text, Text>)
 
-// `path` is where it was found, after any redirects.
+// `path` is the page that it's a version of, going by where it was found after any redirects.
 pub data Document { outline: Outline, path: Text }
 pub type Fetched = found(Document) | missing(Text)
 
@@ -45,7 +45,8 @@ pub spec fn is_genuine(document: Document, version: Version) -> Bool {
 
 pub fn Library.new(take origin: Origin) -> Library { Library { origin } }
 
-// A site that doesn't have a revision may send today's page, which would match itself.
+// A site that doesn't have a revision may send today's page, or redirect to another. Either could
+// match itself.
 pub fn Library.add(edit self, version: Version, take fetched: Fetched) {
   claim @versions.has(version) and @origin == old @origin
   claim if old fetched is :found(document) and is_genuine(document, version) {
@@ -59,7 +60,9 @@ pub fn Library.add(edit self, version: Version, take fetched: Fetched) {
 
   if fetched is :found(document) and version.revision is some(revision) {
     named = document.outline.revisions
-    if named.is_empty() {
+    if not address.spellings(version.page).has(document.path) {
+      fetched = :missing("it leads to {document.path}")
+    } else if named.is_empty() {
       fetched = :missing("the page doesn't say which revision it is")
     } else if named != [revision] {
       fetched = :missing("the site sent revision {named.join(" and ")}")
@@ -238,23 +241,12 @@ fn Library.look_up(self, version: Version, element_id: Str?) -> (Text, List<Piec
     :missing(why) => fail Unavailable { reason: "can't get {version}: {why}" }
   }
 
-  if version.revision is not none and @is_stand_in(version.page, document) {
-    fail Unavailable { reason: "can't get {version}: it leads to today's {document.path}" }
-  }
-
   // A revision's links were written for the page's own address, and not for the archive's.
   base = if version.revision is none { document.path } else { version.page }
   id = element_id else return (base, document.outline.content())
   pieces = document.outline.element(id)
     else fail Unavailable { reason: "{version} has no element with the id {id}" }
   (base, pieces)
-}
-
-// A withdrawn page and its revisions may all lead to some other page, which would match itself.
-fn Library.is_stand_in(self, page: Str, revision: Document) -> Bool {
-  revision.path != page
-    and @versions.get(Version { page }) is some(:found(today))
-    and today.path == revision.path
 }
 
 fn Library.target_of(self, base: Str, reference: Str) -> Target {

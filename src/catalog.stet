@@ -38,6 +38,15 @@ pub fn Catalog.path_of(self, version: Version) -> Text {
   @revision_address.replace(`{revision}`, revision.percent_encode()).replace(`{page}`, version.page)
 }
 
+// Returns the page that's served at `found`, which is where a request for `version` ended up.
+pub fn Catalog.page_at(self, found: Str, version: Version) -> Text {
+  for page in address.spellings(version.page) {
+    if found == @path_of(Version { ..version, page }) { return page }
+  }
+
+  found
+}
+
 // The original's path, spelled as a link to it would be once it's resolved.
 pub fn Translation.original_path(self, origin: Origin) -> Text { origin.resolve("/", @original) }
 

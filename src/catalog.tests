@@ -12,6 +12,14 @@ test "a revision's address comes from the template" {
   expect catalog.path_of(Version { page: "/a", revision: "1&2" }) == "/a?at=1%262"
 }
 
+test "a revision belongs to its page at its own address, with or without a final slash" {
+  catalog = catalog_with(`/history/{revision}{page}`, `"original": "/a"`)
+  version = Version { page: "/a", revision: "1" }
+  expect catalog.page_at(each("/history/1/a", "/a"), version) == "/a"
+  expect catalog.page_at(each("/history/1/a/", "/a/"), version) == "/a/"
+  expect catalog.page_at("/history/1/b", version) == "/history/1/b"
+}
+
 test "a translation's source has the revision of its original and of each notice" {
   fields = `"original": "/tŷ", "revision": "4", "notices": {"/a/../n": "7"}`
   [translation] = catalog_with(`/{revision}{page}`, fields).translations else panic("there's one")

@@ -43,8 +43,8 @@ fn fetch(site: Site, cache: Cache, catalog: Catalog, version: Version) -> Fetche
     return :missing(e.reason)
   }
 
-  path = site.origin.path_of(page.address) else return :missing("it has left the site")
-  :found(Document { outline: outline.read(page.html), path })
+  found = site.origin.path_of(page.address) else return :missing("it has left the site")
+  :found(Document { outline: outline.read(page.html), path: catalog.page_at(found, version) })
 }
 
 // The saved copy is never a fallback. If the site can't confirm it, the page is unavailable.

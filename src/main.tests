@@ -200,7 +200,7 @@ test "a withdrawn page isn't up to date because it and its revision lead to one 
     publish("/withdrawn", "This guidance has been withdrawn.")
     Peers.redirects["/b"] = "/withdrawn"
     Peers.old_revision = :at_target
-    expect_unverified(1, "can't get revision 1 of /b: it leads to today's /withdrawn")
+    expect_unverified(1, "can't get revision 1 of /b: it leads to /withdrawn")
   })
 }
 

@@ -150,6 +150,13 @@ test "a revision's links start from its page, and not from the archive" {
   })
 }
 
+test "a new base changes where a page's links lead" {
+  with_site(() => {
+    Peers.history["/b"] = [2026, 2027].map(year => "<base href=/{year}/><a href=form>Apply</a>")
+    expect check().stdout.contains("/2026/form → /2027/form")
+  })
+}
+
 test "a page is followed to its new address" {
   with_site(() => {
     publish("/new/b", `<p>Call us.<p data-include="../n">`)

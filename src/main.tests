@@ -157,6 +157,15 @@ test "a new base changes where a page's links lead" {
   })
 }
 
+test "a notice's address starts from the base too, unless it's within the page" {
+  with_site(() => {
+    Peers.history["/b"] = [`<base href=/x/><p id=own>Call.<p data-include=#own><p data-include=n>`]
+    Peers.history["/x/n"] = ["Pay £1.", "Pay £2."]
+    write_file("catalog.json", catalog_json.replace(`"/n": "1"`, `"/n": "1", "/x/n": "1"`))
+    expect check().stdout.contains("£1 → £2")
+  })
+}
+
 test "a page is followed to its new address" {
   with_site(() => {
     publish("/new/b", `<p>Call us.<p data-include="../n">`)

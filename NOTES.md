@@ -41,6 +41,8 @@ SPEC.md is a brief, so these were decided here. The owner may want them otherwis
   a list's automatic numbers don't.
 - A heading, a list item and a table row are each a paragraph. A term, a caption and a lead-in that
   ends in a colon count as headings for what follows.
+- Links and notices are resolved as a browser would, from the page's `<base>` if it has one. A
+  revision's are resolved as if it were at the page's own address.
 - Spacing and formatting aren't changes, except for struck-out and raised text.
 - Splitting or merging paragraphs isn't a change. Reordering the sentences of one paragraph is.
 - New and removed paragraphs are on the list, ranked by the figures and links that they hold.

@@ -10,11 +10,11 @@ pub fn Origin.of(site: Str) -> Origin? {
   Origin { text: root.trim_suffix("/") }
 }
 
-// Returns where `reference` leads from the page at the path `page`. One that isn't a valid URL is
-// kept as it's written, so that a change to it is still seen.
+// Returns where `reference` leads from the address `page`. One that isn't a valid URL is kept as
+// it's written, so that a change to it is still seen.
 pub fn Origin.resolve(self, page: Str, reference: Str) -> Text {
   written = reference.trim()
-  base = url.repair("{@text}{page}") else return written
+  base = url.repair(if page.starts_with("/") { "{@text}{page}" } else { page }) else return written
   whole = url.resolve(base, url.repair(written) else return written) else return written
   @path_of(whole) else whole
 }

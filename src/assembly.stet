@@ -21,8 +21,14 @@ Version is Shown {
 // Today's site, or the site as a translator saw it, with the revision of each page.
 pub type Edition = current | source(Map<Text, Text>)
 
-// `path` is the page that it's a version of, going by where it was found after any redirects.
-pub data Document { outline: Outline, path: Text }
+pub data Document {
+  outline: Outline,
+  // The page that it's a version of, going by where it was found after any redirects.
+  path: Text,
+  // Where its relative addresses start from.
+  base: Text,
+}
+
 pub type Fetched = found(Document) | missing(Text)
 
 // All that was fetched. Each version is here once, so every page sees the same copy of a notice.
@@ -99,7 +105,7 @@ pub fn Library.lacking(self, edition: Edition, page: Str) -> List<Version> {
 
       (base, pieces) = @look_up(version, target.id) catch _ { continue }
       for piece in pieces {
-        if piece is :embed(reference) { level.push(@target_of(base, reference)) }
+        if piece is :embed(reference) { level.push(@target_of(target, base, reference)) }
       }
     }
   }
@@ -198,14 +204,14 @@ fn Library.entries(self, edition: Edition, target: Target, is_notice: Bool) -> L
       }) is some(pieces)
       and result.size == pieces.size
       and every at, piece in pieces {
-        base = if edition is :current { document.path } else { target.page }
+        base = document.base
         match piece {
           :text(text) => result[at] is :part(:text(same, _)) and same == text
           :link(link) => result[at] is :part(:link(address))
             and address == if link.starts_with("#") { link } else { @origin.resolve(base, link) }
           :open(block) => result[at] == :part(:open(block))
           :close(_) => result[at] == :part(:close)
-          :embed(reference) => result[at] == :notice(@target_of(base, reference))
+          :embed(reference) => result[at] == :notice(@target_of(target, base, reference))
         }
       }
   }
@@ -219,7 +225,7 @@ fn Library.entries(self, edition: Edition, target: Target, is_notice: Bool) -> L
     :link(link) => :part(:link(@origin.resolve(base, link)))
     :open(block) => :part(:open(block))
     :close(_) => :part(:close)
-    :embed(reference) => :notice(@target_of(base, reference))
+    :embed(reference) => :notice(@target_of(target, base, reference))
   })
 }
 
@@ -234,24 +240,24 @@ fn Target.version_in(self, edition: Edition) -> Version {
   Version { page: @page, revision }
 }
 
-// Returns the path that addresses start from, and the pieces of the content or of one element.
+// Returns the base that addresses start from, and the pieces of the content or of one element.
 fn Library.look_up(self, version: Version, element_id: Str?) -> (Text, List<Piece>) {
   document = match @versions.get(version) else panic("notices are fetched before they're used") {
     :found(document) => document
     :missing(why) => fail Unavailable { reason: "can't get {version}: {why}" }
   }
 
-  // A revision's links were written for the page's own address, and not for the archive's.
-  base = if version.revision is none { document.path } else { version.page }
-  id = element_id else return (base, document.outline.content())
+  id = element_id else return (document.base, document.outline.content())
   pieces = document.outline.element(id)
     else fail Unavailable { reason: "{version} has no element with the id {id}" }
-  (base, pieces)
+  (document.base, pieces)
 }
 
-fn Library.target_of(self, base: Str, reference: Str) -> Target {
-  address = @origin.resolve(base, reference)
-  (page, fragment) = address.cut('#')
+// Returns what `holder` embeds. An id alone is one of its own page's, whatever the base.
+fn Library.target_of(self, holder: Target, base: Str, reference: Str) -> Target {
+  whole =
+    @origin.resolve(if reference.starts_with("#") { holder.page[..] } else { base }, reference)
+  (page, fragment) = whole.cut('#')
   id = fragment else return Target { page }
   Target { page, id: id.percent_decode() else id }
 }

@@ -44,7 +44,12 @@ fn fetch(site: Site, cache: Cache, catalog: Catalog, version: Version) -> Fetche
   }
 
   found = site.origin.path_of(page.address) else return :missing("it has left the site")
-  :found(Document { outline: outline.read(page.html), path: catalog.page_at(found, version) })
+  contents = outline.read(page.html)
+
+  // A revision's links were written for the page's own address, and not for the archive's.
+  path = catalog.page_at(found, version)
+  base = catalog.page_at(site.origin.resolve(path, contents.base else ""), version)
+  :found(Document { outline: contents, path, base })
 }
 
 // The saved copy is never a fallback. If the site can't confirm it, the page is unavailable.

@@ -9,7 +9,7 @@ pub fn library(pages: [(Str, Str)]) -> Library {
   for (name, source) in pages {
     (page, revision) = name.cut('@')
     meta = if revision is some(number) { "<meta name=revision content={number}>" } else { "" }
-    document = Document { outline: outline.read("{meta}{source}"), path: page }
+    document = Document { outline: outline.read("{meta}{source}"), path: page, base: page }
     made.add(Version { page, revision }, :found(document))
   }
 

@@ -20,6 +20,8 @@ pub type Outline {
   mains: List<Span> = [],
   // The revisions that the page says it is, without repeats.
   pub readonly revisions: List<Text> = [],
+  // The address in its first <base>, as it's written.
+  pub readonly base: Text? = none,
 }
 
 // Leaves out the site's menus and footers, if the page marks its main content. A notice is kept
@@ -92,6 +94,10 @@ fn Reader.emit(edit self, take piece: Piece) {
 fn Reader.start(edit self, tag: html.Tag) {
   if tag.name == "meta" and tag.get("name") == "revision" and tag.get("content") is some(named) {
     @outline.revisions.push_unique(named.trim())
+  }
+
+  if tag.name == "base" and @outline.base is none and not @is_hiding() {
+    @outline.base = tag.get("href")
   }
 
   while @open.last() is some(element) and is_ended_by(element.name, tag.name) {

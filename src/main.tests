@@ -25,6 +25,8 @@ shared type Government {
   ignores_revisions: Bool = false,
   names_revisions: Bool = true,
   validator: Validator = :etag,
+  // Each revision is dated before the last, as when files are restored from a backup.
+  dates_fall: Bool = false,
   // The status of each response so far.
   statuses: List<Int> = [],
 }
@@ -59,14 +61,17 @@ fn Government.response_to(self, request: PeerRequest) -> FakeResponse {
   html = revisions.get(number - 1) else return FakeResponse { status: 404 }
   meta = if @names_revisions { "<meta name=revision content={number}>" } else { "" }
   date = "Mon, 01 Mar 2027 09:00:59 GMT"
+  second = if @dates_fall { 58 - number } else { number }
   (header, condition, value): (Text, Text, Text) = match @validator {
     :etag => ("etag", "if-none-match", "\"{number}\"")
-    :date => ("last-modified", "if-modified-since", date.replace("59", number.zero_pad(2)))
+    :date => ("last-modified", "if-modified-since", date.replace("59", second.zero_pad(2)))
     :date_of_this_second => ("last-modified", "if-modified-since", date)
   }
 
+  is_unchanged = request.header(condition) is some(had)
+    and if @validator is :etag { value == had } else { value <= had }
   FakeResponse {
-    status: if request.header(condition) == value { 304 } else { 200 },
+    status: if is_unchanged { 304 } else { 200 },
     headers: [(header, value), ("date", date)],
     body: "{meta}<main>{html}</main>",
   }
@@ -283,6 +288,16 @@ test "only the pages that changed are sent again, and the work is still listed" 
 test "a second edit within one second isn't missed" {
   with_site(() => {
     Peers.validator = :date_of_this_second
+    _ = check()
+    publish("/n", "Get £6.")
+    expect check().stdout.count("£5 → £6") == 3
+  })
+}
+
+test "a page that's rolled back to an older date isn't missed" {
+  with_site(() => {
+    Peers.validator = :date
+    Peers.dates_fall = true
     _ = check()
     publish("/n", "Get £6.")
     expect check().stdout.count("£5 → £6") == 3

@@ -27,6 +27,8 @@ shared type Government {
   validator: Validator = :etag,
   // Each revision is dated before the last, as when files are restored from a backup.
   dates_fall: Bool = false,
+  // A 304 has no headers about the page, as in Python's http.server.
+  sends_bare_304: Bool = false,
   // The status of each response so far.
   statuses: List<Int> = [],
 }
@@ -70,6 +72,8 @@ fn Government.response_to(self, request: PeerRequest) -> FakeResponse {
 
   is_unchanged = request.header(condition) is some(had)
     and if @validator is :etag { value == had } else { value <= had }
+  if is_unchanged and @sends_bare_304 { return FakeResponse { status: 304 } }
+
   FakeResponse {
     status: if is_unchanged { 304 } else { 200 },
     headers: [(header, value), ("date", date)],
@@ -298,6 +302,7 @@ test "a page that's rolled back to an older date isn't missed" {
   with_site(() => {
     Peers.validator = :date
     Peers.dates_fall = true
+    Peers.sends_bare_304 = each(false, true)
     _ = check()
     publish("/n", "Get £6.")
     expect check().stdout.count("£5 → £6") == 3
@@ -460,9 +465,13 @@ fn expect_lists_as_modeled(seen: [Snapshot], today: Snapshot) {
 test "the lists follow pages and notices as they're edited, retranslated and lost" (
   steps: Steps,
   validator: Validator,
+  dates_fall: Bool,
+  sends_bare_304: Bool,
 ) {
   with_site(() => {
     Peers.validator = validator
+    Peers.dates_fall = dates_fall
+    Peers.sends_bare_304 = sends_bare_304
     embedded: List<List<Topic>> = [[:helpline], [:helpline], [:rates], []]
     var today: Snapshot = embedded.map(notices => Draft { revision: 1, pounds: 1, notices })
     for topic in Topic.all { publish_draft(topic, today) }

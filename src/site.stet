@@ -30,6 +30,14 @@ pub fn Site.fetch(self, path: Str, saved: Page?) -> Answer {
       }
   }
 
+  // Without an etag, the site has just given the very date that the saved copy has.
+  claim if succeeds and result is :unchanged {
+    saved is some(page)
+      and (page.etag is not none or any web.Client.send(_, _, _) returned :response(response) {
+        page.last_modified is some(date) and response.header("last-modified") == date
+      })
+  }
+
   claim if succeeds { Site.get returned _ }
 
   // Any other page is one that the site has just sent.

@@ -31,7 +31,7 @@ SPEC.md is a brief, so these were decided here. The owner may want them otherwis
 5. Changed amounts come first, then deadlines, other numbers, links and wording, and ranking loses
    nothing.
 6. Skipping unchanged pages never hides a change: a saved copy is used only when the site has just
-   said that it's still good.
+   said that it has the same etag or, without one, the very same date.
 7. Each translation is in its language's list once, with all of its changes. Exit code 0 means that
    all were compared, and none had a change.
 
@@ -55,4 +55,5 @@ SPEC.md is a brief, so these were decided here. The owner may want them otherwis
 - The translated page itself is never fetched. The catalog is trusted on what it was made from.
 - Only SITE is called, six requests at a time. A request has three tries of 30 s each, and follows
   redirects within the site.
+- If a page has no etag and its 304 has no date, a HEAD request asks for the date.
 - If a page can't be saved in the cache, the run says so and goes on.

@@ -59,7 +59,9 @@ pub fn Site.fetch(self, path: Str, saved: Page?) -> Answer {
     if response.status != 304 { return :fresh(page_in(response)) }
 
     // After a new redirect, the 304 is about another page than the one that was saved.
-    if response.url == page.address { return :unchanged }
+    if response.url == page.address and (page.etag is not none or @has_date(path, page, response)) {
+      return :unchanged
+    }
   }
 
   :fresh(page_in(@get(path, [])))
@@ -70,18 +72,35 @@ fn Page.condition(self) -> (Str, Str)? {
   ("if-modified-since", try @last_modified)
 }
 
+// A 304 only says that the page is no newer, and one that was restored from a backup is older. So
+// the dates have to be equal. If the 304 leaves the date out, this asks for the headers alone.
+fn Site.has_date(self, path: Str, saved: Page, not_modified: web.Response) -> Bool {
+  date = saved.last_modified else return false
+  if not_modified.header("last-modified") is some(given) { return given == date }
+
+  response = @send("HEAD", path, []) catch _ { return false }
+  response.status == 200
+    and response.url == saved.address
+    and response.header("last-modified") == date
+}
+
 fn Site.get(self, path: Str, conditions: [(Str, Str)]) -> web.Response {
   claim if succeeds {
     last web.Client.send returned :response(sent) and identical(result, sent)
   }
 
+  @send("GET", path, conditions)
+}
+
+fn Site.send(self, method: Str, path: Str, conditions: [(Str, Str)]) -> web.Response {
   url = @api.site.path_to("{@origin.text}{path}")
     else fail FetchFailure { reason: "it's outside the site" }
 
   // no-cache makes a CDN check its copy too.
   var headers: List<(Str, Str)> = [("accept", "text/html"), ("cache-control", "no-cache")]
   headers.extend(conditions)
-  match take @api.send(url, web.Request { headers, max_redirects: 10, decompress: true }) {
+  request = web.Request { method, headers, max_redirects: 10, decompress: true }
+  match take @api.send(url, request) {
     :response(response) => response
     failed => fail FetchFailure { reason: failed.describe() }
   }

@@ -19,3 +19,4 @@ for status in [200, 304]:
     run = site.check(demo / "catalog.json")
     assert (run.returncode, run.stdout, run.stderr) == (3, expected, ""), run
     assert sorted(site.statuses) == [status] * 6 + [404], site.statuses
+    assert len(site.heads) == (6 if status == 304 else 0), site.heads

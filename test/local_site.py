@@ -7,14 +7,18 @@ import threading
 
 class LocalSite:
     def __init__(self, folder):
-        statuses = self.statuses = []
+        statuses = self.statuses = []  # of each GET
+        heads = self.heads = []  # the path of each HEAD
 
         class Handler(http.server.SimpleHTTPRequestHandler):
             def __init__(self, *args):
                 super().__init__(*args, directory=folder)
 
             def log_request(self, code="-", size="-"):
-                statuses.append(int(code))
+                if self.command == "HEAD":
+                    heads.append(self.path)
+                else:
+                    statuses.append(int(code))
 
             def log_message(self, *args):
                 pass
@@ -26,5 +30,6 @@ class LocalSite:
 
     def check(self, *args):
         self.statuses.clear()
+        self.heads.clear()
         command = [os.environ["PROGRAM"], self.url, *args]
         return subprocess.run(command, capture_output=True, encoding="utf-8", timeout=300)

@@ -35,6 +35,15 @@ test "a notice takes the place of what its element holds" {
   expect content(`<span data-include="/n"/>A`) == "@/nA"
 }
 
+test "a notice's element doesn't swallow what follows it when its end tag is left out" {
+  expect content(
+    each(
+      `<table><thead data-include="/n"><tbody><tr><td>£5</table>`,
+      `<ul><li data-include="/n"><i>Loading<li>£5</ul>`,
+    )
+  ).contains("£5")
+}
+
 test "a notice counts even outside the main content" {
   expect content(`<div data-include="/n"></div>Menu<main>A</main><i data-include="/m"></i>`)
     == "(@/n)(A)(@/m)"

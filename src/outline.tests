@@ -74,3 +74,44 @@ test "blocks are balanced, however the tags are nested" (tags: [(Name, Bool)]) {
 
   expect depth == 0
 }
+
+// `children` has the nests of tags that can follow each other in `parent`.
+table Family | parent: Str | children: Str {
+  items      | "ul"        | "li,li p,li ul li"
+  terms      | "dl"        | "dt,dd,dd p"
+  cells      | "table tr"  | "th,td,td p,td table tr td"
+  rows       | "table"     | "tr th,tr td p"
+  groups     | "table"     | "caption,thead tr th,tbody tr td,tbody tr td p,tfoot tr td"
+  choices    | "select"    | "option"
+  menus      | "select"    | "optgroup option"
+  prose      | "div"       | "p,p,h2,ul li,hgroup,menu li,dialog,search"
+}
+
+type Holds = text | notice | notice_with_unclosed_tag
+data Child { choice: u8, holds: Holds, leaves_out_ends: Bool }
+
+fn written(family: Family, children: [Child], closes_all: Bool) -> Text {
+  nests = family.children.split(',').list()
+  var html = family.parent.words().map(name => "<{name}>").join("")
+  for at, child in children {
+    names = nests[Int(child.choice) % nests.size].words().list()
+    html.add("<{names[0]} id={at} {if child.holds is :text { "" } else { "data-include=/n" }}>")
+    for name in names[1..] { html.add("<{name}>") }
+    html.add(if child.holds is :notice_with_unclosed_tag { "<i>{at}" } else { "{at}" })
+    for name in reverse names {
+      is_required = name is "ul" | "table" | "h2" | "hgroup" | "menu" | "dialog" | "search"
+      if is_required or closes_all or not child.leaves_out_ends { html.add("</{name}>") }
+    }
+  }
+
+  html
+}
+
+test "a page reads the same without the end tags that HTML lets it leave out" (
+  family: Family,
+  children: [Child],
+) {
+  (terse, whole) = (read(written(family, children, false)), read(written(family, children, true)))
+  expect terse.content() == whole.content()
+  for at in 0..children.size { expect terse.element("{at}") == whole.element("{at}") }
+}

@@ -100,10 +100,7 @@ fn Reader.start(edit self, tag: html.Tag) {
     @outline.base = tag.get("href")
   }
 
-  while @open.last() is some(element) and is_ended_by(element.name, tag.name) {
-    @close_down_to(@open.size - 1)
-  }
-
+  @close_down_to(@depth_for(tag.name))
   start = @outline.pieces.size
   (opening, closing) = marks(tag.name)
   if opening is some(piece) { @emit(piece) }
@@ -123,6 +120,21 @@ fn Reader.start(edit self, tag: html.Tag) {
   id = if @is_hiding() { none } else { tag.get("id") }
   @open.push(Element { name: tag.name, id, start, closing, hides_contents })
   if html.is_void(tag.name) or tag.is_self_closing { @close_down_to(@open.size - 1) }
+}
+
+// Returns how many elements stay open around one that's starting. A tag that was left open in a
+// notice's stand-in doesn't keep the notice open, or the text after it would go unchecked.
+fn Reader.depth_for(self, starting: Str) -> Size {
+  var depth = @open.size
+  for at, element in reverse @open {
+    if is_ended_by(element.name, starting) {
+      depth = at
+    } else if not element.hides_contents or can_enclose(element.name, starting) {
+      break
+    }
+  }
+
+  depth
 }
 
 // A stray end tag is ignored. It can't end the main content either, or the text after it would go
@@ -151,14 +163,26 @@ fn Reader.close_down_to(edit self, depth: Size) {
 // HTML lets a page leave out these end tags.
 fn is_ended_by(open: Str, starting: Str) -> Bool {
   match open {
-    "p" => block_of(starting) is not none
+    "p" => block_of(starting) is not none or is_table_part(starting)
     "li" => starting == "li"
     "dt" | "dd" => starting is "dt" | "dd"
-    "td" | "th" => starting is "td" | "th" | "tr" | "tbody" | "tfoot"
-    "tr" => starting is "tr" | "tbody" | "tfoot"
-    "caption" => starting is "tr" | "thead" | "tbody"
+    "option" => starting is "option" | "optgroup"
+    "optgroup" => starting == "optgroup"
+    "caption" | "colgroup" | "td" | "th" => is_table_part(starting)
+    "tr" => is_table_part(starting) and starting is not "td" | "th"
+    "thead" | "tbody" | "tfoot" => is_table_part(starting) and starting is not "tr" | "td" | "th"
     else => false
   }
+}
+
+// Whether `starting` goes inside `open`, and so ends nothing that's further out.
+fn can_enclose(open: Str, starting: Str) -> Bool {
+  if is_table_part(starting) { return open is "table" | "template" }
+  open is "button" | "select" | "template" or (block_of(open) is not none and open != "div")
+}
+
+fn is_table_part(name: Str) -> Bool {
+  name is "caption" | "colgroup" | "thead" | "tbody" | "tfoot" | "tr" | "td" | "th"
 }
 
 // Returns what stands for an element's start and its end. Striking out "£20" changes what it
@@ -179,12 +203,13 @@ fn block_of(name: Str) -> Block? {
   match name {
     "h1" | "h2" | "h3" | "h4" | "h5" | "h6" => :heading(Int(name[1] - '0'))
     "article" | "aside" | "details" | "fieldset" | "nav" | "section" => :section
-    "dl" | "ol" | "table" | "ul" => :list
+    "dl" | "menu" | "ol" | "table" | "ul" => :list
     "caption" | "dt" | "legend" | "summary" => :label
     "tr" => :row
     "td" | "th" => :cell
     "address" | "blockquote" | "dd" | "div" | "figcaption" | "figure" | "footer" | "form" => :plain
-    "header" | "hr" | "li" | "main" | "option" | "p" | "pre" => :plain
+    "dialog" | "header" | "hgroup" | "hr" | "li" | "main" | "option" | "p" | "pre" => :plain
+    "search" => :plain
     else => none
   }
 }

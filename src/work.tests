@@ -134,3 +134,20 @@ test "a claimant's changed amount is listed, however the page is laid out again"
     }
   }
 }
+
+// Returns the kinds of change when the claimants' amounts trade places. `block` is each one's part
+// of the page, with WHO and AMOUNT to fill in.
+fn kinds_after_trade(block: Str) -> List<Text> {
+  (single, couple) = (block.replace("WHO", "Single"), block.replace("WHO", "Couple"))
+  site = library([
+    ("/a@1", single.replace("AMOUNT", "£20") + couple.replace("AMOUNT", "£30")),
+    ("/a", single.replace("AMOUNT", "£30") + couple.replace("AMOUNT", "£20")),
+  ])
+  :compared(changes) = verdict(site, translation("cy", "/a")) else panic("both versions are there")
+  changes.map(change => change.kind.name)
+}
+
+test "a lead-in doesn't hide amounts that trade labels" {
+  expect kinds_after_trade("<details><summary>WHO</summary><p>You get:<ul><li>AMOUNT</details>")
+    == ["amount", "amount"]
+}

@@ -151,3 +151,33 @@ test "a lead-in doesn't hide amounts that trade labels" {
   expect kinds_after_trade("<details><summary>WHO</summary><p>You get:<ul><li>AMOUNT</details>")
     == ["amount", "amount"]
 }
+
+table Labeled | start: Str                        | end: Str {
+  summary     | "<details><summary>WHO</summary>" | "</details>"
+  legend      | "<fieldset><legend>WHO</legend>"  | "</fieldset>"
+  term        | "<dl><div><dt>WHO</dt><dd>"       | "</dd></div></dl>"
+}
+
+table Filler | html: Str {
+  paragraph  | "<p>It depends.</p>"
+  lead_in    | "<p>You get:</p>"
+  heading    | "<h3>Rate</h3>"
+  list       | "<ul><li>Rent<ul><li>Bills</ul></ul>"
+  terms      | "<dl><dt>Paid<dd>By cheque</dl>"
+  captioned  | "<table><caption>Rates</caption></table>"
+}
+
+test "amounts that trade labels are listed, whatever comes between a label and its amount" (
+  outer: Labeled,
+  inner: Labeled?,
+  fillers: [Filler],
+) {
+  amount = if inner is some(block) {
+    "{block.start.replace("WHO", "Weekly")}AMOUNT{block.end}"
+  } else {
+    "<p>AMOUNT</p>"
+  }
+
+  between = fillers.map(filler => filler.html).join("")
+  expect kinds_after_trade("{outer.start}{between}{amount}{outer.end}") == ["amount", "amount"]
+}

@@ -39,8 +39,9 @@ SPEC.md is a brief, so these were decided here. The owner may want them otherwis
 - Only the text in `<main>` is compared, with any notices outside it. A page with no `<main>` is
   compared whole. A picture's `alt` counts as text. The page's title, the values in form fields and
   a list's automatic numbers don't.
-- A heading, a list item and a table row are each a paragraph. A term, a caption and a lead-in that
-  ends in a colon count as headings for what follows.
+- A heading, a list item and a table row are each a paragraph. A term, a caption, a summary or a
+  legend is a heading for all that it labels. A lead-in that ends in a colon is one until the next
+  lead-in, or the end of its list.
 - Links and notices are resolved as a browser would, from the page's `<base>` if it has one. A
   revision's are resolved as if it were at the page's own address.
 - Spacing and formatting aren't changes, except for struck-out and raised text.

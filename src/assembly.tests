@@ -30,6 +30,11 @@ test "a lead-in or a label is a heading for its list" {
   expect cut("<dl><dt>A<dd>£2<dt>B<dd>£3</dl>") == ["A", "A > £2", "B", "B > £3"]
 }
 
+test "a label lasts until the next one, or the end of its list" {
+  expect cut("<dl><dt>A<dd><h3>B</h3>£2<dt>C<dd>£3</dl>x")
+    == ["A", "A > B", "A > B > £2", "C", "C > £3", "x"]
+}
+
 test "a row is one paragraph, with its empty cells" {
   expect cut("<table><tr><td><p>A<p>B<td><td>£2</table>") == ["| A B | | £2 |"]
 }

@@ -3,8 +3,8 @@ import unicode
 import ./outline { Block }
 import ./paragraphs { Paragraph }
 
-// Labels and lead-ins, such as "If you're single:", rank below h6.
-const label_level = 7
+// Lead-ins, such as "If you're single:", rank below h6.
+const lead_in_level = 7
 
 // A piece of a page whose notices are filled in and whose links are resolved. `notice` is the one
 // that the text comes from, or none if it's the page's own.
@@ -12,8 +12,9 @@ pub type Part = text(Text, notice: Text?) | link(Text) | open(Block) | close
 
 data Heading { level: Int, text: Text }
 
-// A block that hasn't closed yet, and the headings that were in force when it opened.
-data Scope { block: Block, headings: List<Heading> }
+// A block that hasn't closed yet, and the headings that were in force when it opened. A list or a
+// section may have a label, such as a term or a summary, which is at `label_at` among the headings.
+data Scope { block: Block, headings: List<Heading>, label_at: Size? = none }
 
 type Cutter {
   done: List<Paragraph> = [],
@@ -50,7 +51,7 @@ fn Cutter.open(edit self, block: Block) {
     @text.add(" ")
   } else if not unicode.trim(@text).is_empty() {
     // A list item's text introduces a list inside it.
-    @cut(if block is :list and @list_depth() > 0 { :label } else { :plain })
+    @cut(:plain, is_lead_in: block is :list and @list_depth() > 0)
   }
 
   if block is :row { @text.add("| ") }
@@ -63,8 +64,9 @@ fn Cutter.close(edit self) {
   if @is_in_one_line() { return @text.add(" ") }
 
   @cut(scope.block)
+  if scope.label_at is some(at) { @headings.truncate(at) }
   if scope.block is :section { @headings = scope.headings }
-  if scope.block is :list { @end_headings_from(label_level + @list_depth()) }
+  if scope.block is :list { @end_headings_from(lead_in_level + @list_depth()) }
 }
 
 // A row is one paragraph whatever its cells hold, or cells that traded figures would look moved.
@@ -74,24 +76,38 @@ fn Cutter.is_in_one_line(self) -> Bool {
 
 fn Cutter.list_depth(self) -> Int { @scopes.count(scope => scope.block is :list) }
 
+// Nothing that comes under a label ends it, or the headings above it.
 fn Cutter.end_headings_from(edit self, level: Int) {
-  @headings.retain(heading => heading.level < level)
+  kept = @scopes.filter_map(scope => scope.label_at).max().map(at => at + 1) else 0
+  while @headings.size > kept and @headings[@headings.size - 1].level >= level {
+    _ = @headings.pop()
+  }
 }
 
-fn Cutter.cut(edit self, block: Block) {
+// A label lasts until its list or section has another, or ends.
+fn Cutter.make_way_for_label(edit self, level: Int) {
+  edit holder = @scopes.last_where(scope => scope.block is :list | :section)
+    else return @end_headings_from(level)
+  if holder.label_at is some(at) { @headings.truncate(at) }
+  holder.label_at = @headings.size
+}
+
+fn Cutter.cut(edit self, block: Block, is_lead_in: Bool = false) {
   var text = unicode.nfc(unicode.words(replace(edit @text, "")).join(" "))
   if text.is_empty() and @links.is_empty() { return }
   if text.is_empty() { text = "[link]" }
 
   level: Int? = if block is :heading(rank) {
     rank
-  } else if block is :label or text.ends_with(":") {
-    label_level + @list_depth()
+  } else if block is :label or is_lead_in or text.ends_with(":") {
+    lead_in_level + @list_depth()
   } else {
     none
   }
 
-  if level is some(rank) { @end_headings_from(rank) }
+  if level is some(rank) {
+    if block is :label { @make_way_for_label(rank) } else { @end_headings_from(rank) }
+  }
 
   headings = @headings.map(heading => heading.text)
   @done.push(Paragraph(text, headings, replace(edit @links, []), replace(edit @notices, [])))

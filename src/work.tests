@@ -181,3 +181,11 @@ test "amounts that trade labels are listed, whatever comes between a label and i
   between = fillers.map(filler => filler.html).join("")
   expect kinds_after_trade("{outer.start}{between}{amount}{outer.end}") == ["amount", "amount"]
 }
+
+test "striking out another paragraph is a change" {
+  site = library([
+    ("/a@1", "<del><p>Get £20.</p></del><p>Pay £30.</p>"),
+    ("/a", "<p>Get £20.</p><del><p>Pay £30.</p></del>"),
+  ])
+  expect verdict(site, translation("cy", "/a")) is :compared([_, _])
+}

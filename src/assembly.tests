@@ -127,3 +127,39 @@ test "every number and link of a page and its notice is in a paragraph, whatever
   expect text.words().filter(word => word[0].is_digit()).map(word => "{word}") == expected.numbers
   expect links.map(link => link.text) == expected.links
 }
+
+// A number that's struck out, or isn't, in one of several blocks.
+type Wrapper = bare | p | li | h2 | row | notice
+data Mention { wrapper: Wrapper, is_struck: Bool, strikes_inside: Bool }
+
+test "just the text that's struck out is marked so, in its own paragraph" (mentions: [Mention]) {
+  var html = "Title", notices = ""
+  for at, mention in mentions {
+    number = if mention.is_struck and mention.strikes_inside { "<s>#{at}#</s>" } else { "#{at}#" }
+    notices.add("<p id={at}>{number}</p>")
+    block = match mention.wrapper {
+      :bare => number
+      :p => "<p>{number}</p>"
+      :li => "<ul> <li>{number}</li> </ul>"
+      :h2 => "<h2>{number}</h2>"
+      :row => "<table><tr><td>{number}</table>"
+      :notice => "<div data-include=/n#{at}></div>"
+    }
+
+    html.add(
+      if mention.is_struck and not mention.strikes_inside {
+        "<del>{block}</del> "
+      } else {
+        "{block} "
+      }
+    )
+  }
+
+  found = library([("/a", html), ("/n", notices)]).assemble(:current, "/a")
+  texts = found.map(paragraph => paragraph.content.text)
+  for at, mention in mentions {
+    expect texts.any(text => text.contains("[struck out: #{at}#")) == mention.is_struck
+  }
+
+  expect texts.all(text => text.count("[") == text.count("]"))
+}

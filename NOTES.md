@@ -44,7 +44,8 @@ SPEC.md is a brief, so these were decided here. The owner may want them otherwis
   lead-in, or the end of its list.
 - Links and notices are resolved as a browser would, from the page's `<base>` if it has one. A
   revision's are resolved as if it were at the page's own address.
-- Spacing and formatting aren't changes, except for struck-out and raised text.
+- Spacing and formatting aren't changes, except for struck-out and raised text. Striking text out
+  is ranked as wording.
 - Splitting or merging paragraphs isn't a change. Reordering the sentences of one paragraph is.
 - New and removed paragraphs are on the list, ranked by the figures and links that they hold.
 - Digits are recognized in any script, but words such as "two", "April" and "pounds" only in English.

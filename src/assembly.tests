@@ -39,6 +39,11 @@ test "a row is one paragraph, with its empty cells" {
   expect cut("<table><tr><td><p>A<p>B<td><td>£2</table>") == ["| A B | | £2 |"]
 }
 
+test "struck-out text says so" {
+  expect cut("<s>£<b>5</b></s> £6<del><p>A<p>B</del>")
+    == ["[struck out: £5] £6", "[struck out: A]", "[struck out: B]"]
+}
+
 test "a link belongs to its text" {
   expect cut(`<a href="b"><p>Go <a href="#top">up</a></p></a><p><a href="/c"></a>`)
     == ["Go up </b> <#top>", "[link] </c>"]

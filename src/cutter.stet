@@ -24,6 +24,7 @@ type Cutter {
   text: Text = "",
   links: List<Text> = [],
   notices: List<Text> = [],
+  ends_struck_out: Bool = false,
 }
 
 pub fn paragraphs(parts: [Part]) -> List<Paragraph> {
@@ -42,11 +43,25 @@ pub fn paragraphs(parts: [Part]) -> List<Paragraph> {
 }
 
 fn Cutter.add_text(edit self, text: Str, notice: Str?) {
+  if not unicode.trim(text).is_empty() {
+    @set_struck_out(@scopes.any(scope => scope.block is :struck))
+    if notice is some(name) { @notices.push_unique(name) }
+  }
+
   @text.add(text)
-  if notice is some(name) and not unicode.trim(text).is_empty() { @notices.push_unique(name) }
+}
+
+fn Cutter.set_struck_out(edit self, is_struck: Bool) {
+  if is_struck != @ends_struck_out {
+    @text.add(if is_struck { "[struck out: " } else { "]" })
+  }
+
+  @ends_struck_out = is_struck
 }
 
 fn Cutter.open(edit self, block: Block) {
+  if block is :struck { return @scopes.push(Scope { block, headings: @headings }) }
+
   if @is_in_one_line() {
     @text.add(" ")
   } else if not unicode.trim(@text).is_empty() {
@@ -60,6 +75,8 @@ fn Cutter.open(edit self, block: Block) {
 
 fn Cutter.close(edit self) {
   scope = @scopes.pop() else panic("an outline's blocks are balanced")
+  @set_struck_out(false)
+  if scope.block is :struck { return }
   if scope.block is :cell { @text.add(" |") }
   if @is_in_one_line() { return @text.add(" ") }
 
@@ -93,6 +110,7 @@ fn Cutter.make_way_for_label(edit self, level: Int) {
 }
 
 fn Cutter.cut(edit self, block: Block, is_lead_in: Bool = false) {
+  @set_struck_out(false)
   var text = unicode.nfc(unicode.words(replace(edit @text, "")).join(" "))
   if text.is_empty() and @links.is_empty() { return }
   if text.is_empty() { text = "[link]" }

@@ -9,7 +9,8 @@ pub type Piece =
   | open(Block)
   | close(Block)
 
-pub type Block = plain | section | list | heading(Int) | label | row | cell
+// `struck` isn't a paragraph's edge. It can hold a few words, or many paragraphs.
+pub type Block = plain | section | list | heading(Int) | label | row | cell | struck
 
 // In every span, each `open` has its `close`.
 data Span { start: Size, end: Size }
@@ -191,7 +192,7 @@ fn marks(name: Str) -> (Piece?, Piece?) {
   if block_of(name) is some(block) { return (:open(block), :close(block)) }
   match name {
     "br" => (:text(" "), none)
-    "del" | "s" | "strike" => (:text("[struck out: "), :text("]"))
+    "del" | "s" | "strike" => (:open(:struck), :close(:struck))
     "sup" => (:text("^"), none)
     else => (none, none)
   }

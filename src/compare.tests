@@ -61,6 +61,11 @@ test "a changed figure is marked with its kind" {
   expect compared("£2 or £3", "£3 or £2") == ["amount: £2 or £3 > £3 or £2"]
 }
 
+test "an amount that changes only in its scale or its period is still an amount" {
+  expect compared("Up to £5m.", "Up to £5bn.") == ["amount: Up to £5m. > Up to £5bn."]
+  expect compared("£20/week", "£20/month") == ["amount: £20/week > £20/month"]
+}
+
 test "a changed link is marked, though the text is the same" {
   source = Paragraph("Apply", links: ["/old"])
   current = Paragraph("Apply", links: ["/new"])

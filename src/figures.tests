@@ -19,6 +19,24 @@ test "dates, times and periods are deadlines" {
   expect found("You may apply in May") == "deadline May"
 }
 
+// If any part were left out of the figure, a change to that part would be ranked as wording.
+test "an amount is read whole, however it's written" {
+  scale = each("", "k", "m", "bn", " million")
+  period = each("", " a week", " per night", "/month", " / year", " each day", "/hr", " weekly")
+  amount = "{each("£5", "$1,200.50")}{scale}{period}"
+  expect found("You get {amount}.") == "amount {amount}"
+}
+
+test "a deadline is read whole, however it's written" {
+  day = each("5", "5th", "eleventh", "twelfth", "nineteenth", "twentieth", "thirty-first", "Sat 5")
+  expect found("By {day} of April.") == "deadline {day} of April"
+}
+
+test "so is a time or a period" {
+  deadline = "{each("5", "five", "5.30")} {each("pm", "p.m", "A.M", "hrs", "mins", "nights")}"
+  expect found("It's {deadline}. Go.") == "deadline {deadline}"
+}
+
 test "other numbers are found in words and in any script" {
   expect found("Call 0300 200 3100 if you have two children") == "number 0300 200 3100; number two"
   expect found("Form CH2, part ٣, is ½ done") == "number 2; number ٣; number ½"

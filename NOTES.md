@@ -49,7 +49,8 @@ SPEC.md is a brief, so these were decided here. The owner may want them otherwis
 - Splitting or merging paragraphs isn't a change. Reordering the sentences of one paragraph is.
 - New and removed paragraphs are on the list, ranked by the figures and links that they hold.
 - Digits are recognized in any script, but words such as "two", "April" and "pounds" only in English.
-  In another language such a change is still listed, and may be ranked lower.
+  In another language such a change is still listed, and may be ranked lower. So may one to a unit
+  such as miles, or to the start of a range such as "5 to 10 days".
 - Work of one kind is in the order of the catalog and then of the page, with removals last.
 - A translation is also unverified if today's original or any notice can't be had, if a notice
   includes itself, is more than 10 deep or is on another site, or if a page has no text, isn't

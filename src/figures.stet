@@ -28,6 +28,7 @@ pub data Reading {
 // The part that a token can play in a figure.
 type Role =
   | quantity  // 26.05, twelve
+  | scale     // the m of £5m
   | money     // £, pounds, %
   | calendar  // April, Monday, 2027-04-05
   | period    // days, month
@@ -43,14 +44,18 @@ const vocabulary: Map<Text, Role> = index_words([
   (:quantity, "fourteen fifteen sixteen seventeen eighteen nineteen twenty thirty forty fifty"),
   (:quantity, "sixty seventy eighty ninety hundred thousand million billion half quarter once"),
   (:quantity, "twice first second third fourth fifth sixth seventh eighth ninth tenth"),
+  (:quantity, "eleventh twelfth thirteenth fourteenth fifteenth sixteenth seventeenth eighteenth"),
+  (:quantity, "nineteenth twentieth thirtieth thirds quarters fifths"),
+  (:scale, "k m bn"),
   (:money, "pound pounds pence p dollar dollars cent cents euro euros percent gbp usd eur"),
   (:calendar, "january february march april june july august september october november december"),
   (:calendar, "jan feb mar apr jun jul aug sep sept oct nov dec noon midday midnight"),
-  (:calendar, "monday tuesday wednesday thursday friday saturday sunday"),
+  (:calendar, "monday tuesday wednesday thursday friday saturday sunday mon tue wed thu fri"),
   (:calendar, "daily weekly fortnightly monthly quarterly yearly annually"),
   (:period, "minute minutes hour hours day days week weeks fortnight month months year years"),
-  (:clock, "am pm"),
-  (:joiner, "a an per each every of working business calendar st nd rd th k m bn"),
+  (:period, "min mins hr hrs night nights"),
+  (:clock, "am pm a.m p.m"),
+  (:joiner, "a an per each every of working business calendar st nd rd th /"),
 ])
 
 fn index_words(rows: [(Role, Str)]) -> Map<Text, Role> {
@@ -78,9 +83,10 @@ pub fn read(text: Str) -> Reading {
   Reading { figures, pattern }
 }
 
-// Keeps the joiner before a period, since "a month" is as much a deadline as "one month".
+// Keeps the joiner before a period, since "a month" is as much a deadline as "one month". A scale
+// can end a figure, but not begin one.
 fn trim_joiners(run: [Token]) -> [Token] {
-  first = run.find_where(token => token.role is not :joiner) else return run[..0]
+  first = run.find_where(token => token.role is not :joiner | :scale) else return run[..0]
   last = run.find_last_where(token => token.role is not :joiner) else return run[..0]
   start = if first > 0 and run[first].role is :period { first - 1 } else { first }
   run[start..last + 1]
@@ -109,8 +115,14 @@ fn tokenize(text: Str) -> List<Token> {
   tokens
 }
 
-// A token is a word, a number with the punctuation inside it, or any other single character.
+// A token is a word, a.m or p.m, a number with the punctuation inside it, or any other single
+// character.
 fn token_end(text: Str, start: Size, first: Char) -> Size {
+  if text.bytes.slice(start, start + 4) is some(next)
+      and (next.equals_no_case_ascii("a.m.") or next.equals_no_case_ascii("p.m.")) {
+    return start + 3
+  }
+
   var end = start + first.utf8_size()
   while char_at(text, end) is some(next) {
     continues = if is_numeral(first) {
@@ -142,8 +154,8 @@ fn role_of(text: Str, start: Size, end: Size, first: Char) -> Role {
     return if first == '-' { :joiner } else { :prose }
   }
 
-  // In lower case, it's nearly always the verb.
-  if token == "May" { return :calendar }
+  // In lower case, these are nearly always other words.
+  if token is "May" | "Sat" | "Sun" { return :calendar }
   vocabulary.get(token.lower_ascii()) else :prose
 }
 

@@ -43,7 +43,9 @@ test "other numbers are found in words and in any script" {
 }
 
 test "prose has no figures" {
-  expect found(each("", "I am paid in pounds.", "The day that you move - or later")) == ""
+  expect found(
+    each("", "I am paid in pounds.", "The day that you move - or later", "I'm in and/or out")
+  ) == ""
 }
 
 test "the pattern is the wording around the figures" {

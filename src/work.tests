@@ -8,6 +8,10 @@ fn translation(language: Str, original: Str) -> Translation {
   Translation { language, page: "/{language}{original}", original, revision: "1", notices }
 }
 
+fn verdict_on(source: Str, current: Str) -> Verdict {
+  verdict(library([("/a@1", source), ("/a", current)]), translation("cy", "/a"))
+}
+
 fn tasks_of(list: WorkList) -> List<Text> {
   list.tasks.map(task => "{task.change.kind.name} {task.translation.page}")
 }
@@ -139,11 +143,9 @@ test "a claimant's changed amount is listed, however the page is laid out again"
 // of the page, with WHO and AMOUNT to fill in.
 fn kinds_after_trade(block: Str) -> List<Text> {
   (single, couple) = (block.replace("WHO", "Single"), block.replace("WHO", "Couple"))
-  site = library([
-    ("/a@1", single.replace("AMOUNT", "£20") + couple.replace("AMOUNT", "£30")),
-    ("/a", single.replace("AMOUNT", "£30") + couple.replace("AMOUNT", "£20")),
-  ])
-  :compared(changes) = verdict(site, translation("cy", "/a")) else panic("both versions are there")
+  source = single.replace("AMOUNT", "£20") + couple.replace("AMOUNT", "£30")
+  current = single.replace("AMOUNT", "£30") + couple.replace("AMOUNT", "£20")
+  :compared(changes) = verdict_on(source, current) else panic("both versions are there")
   changes.map(change => change.kind.name)
 }
 
@@ -183,9 +185,13 @@ test "amounts that trade labels are listed, whatever comes between a label and i
 }
 
 test "striking out another paragraph is a change" {
-  site = library([
-    ("/a@1", "<del><p>Get £20.</p></del><p>Pay £30.</p>"),
-    ("/a", "<p>Get £20.</p><del><p>Pay £30.</p></del>"),
-  ])
-  expect verdict(site, translation("cy", "/a")) is :compared([_, _])
+  (get, pay) = ("<p>Get £20.</p>", "<p>Pay £30.</p>")
+  expect verdict_on("<del>{get}</del>{pay}", "{get}<del>{pay}</del>") is :compared([_, _])
+}
+
+// ## Lines
+
+test "a phone number and its hours can be split into paragraphs" {
+  lines = "<p>Telephone: 0300 200 3100<br>Monday to Friday"
+  expect verdict_on(lines, lines.replace("<br>", "<p>")) == :compared([])
 }

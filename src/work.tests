@@ -195,3 +195,23 @@ test "a phone number and its hours can be split into paragraphs" {
   lines = "<p>Telephone: 0300 200 3100<br>Monday to Friday"
   expect verdict_on(lines, lines.replace("<br>", "<p>")) == :compared([])
 }
+
+table Line | text: Str {
+  phone    | "Call 0300 200 3100"
+  hours    | "Monday to Friday, 8am to 6pm"
+  rate     | "£20 a week"
+  children | "2 children £30"
+  date     | "5 April 2027"
+  cut      | "-£5"
+  prose    | "Ask us"
+}
+
+test "lines can become paragraphs, whatever figures they begin and end with" (lines: [Line]) {
+  texts = ["Title"] + lines.map(line => line.text)
+  expect verdict_on(texts.join("<br>"), texts.join("<p>")) == :compared([])
+}
+
+test "a line that's only wrapped isn't a change" {
+  text = each("£20 a week", "within 28 days", "by 5 pm", "20 pounds", "£5 to £9")
+  expect verdict_on(text, text.replace(" ", "<br>")) == :compared([])
+}

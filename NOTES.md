@@ -46,7 +46,8 @@ SPEC.md is a brief, so these were decided here. The owner may want them otherwis
   revision's are resolved as if it were at the page's own address.
 - Spacing and formatting aren't changes, except for struck-out and raised text. Striking text out
   is ranked as wording.
-- Splitting or merging paragraphs isn't a change. Reordering the sentences of one paragraph is.
+- Splitting or merging paragraphs isn't a change. Reordering the sentences of one paragraph is, and
+  so is a break that cuts a figure in two, or the loss of one that kept two figures apart.
 - New and removed paragraphs are on the list, ranked by the figures and links that they hold.
 - Digits are recognized in any script, but words such as "two", "April" and "pounds" only in English.
   In another language such a change is still listed, and may be ranked lower. So may one to a unit

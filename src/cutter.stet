@@ -111,7 +111,7 @@ fn Cutter.make_way_for_label(edit self, level: Int) {
 
 fn Cutter.cut(edit self, block: Block, is_lead_in: Bool = false) {
   @set_struck_out(false)
-  var text = unicode.nfc(unicode.words(replace(edit @text, "")).join(" "))
+  var text = tidied(replace(edit @text, ""))
   if text.is_empty() and @links.is_empty() { return }
   if text.is_empty() { text = "[link]" }
 
@@ -128,6 +128,16 @@ fn Cutter.cut(edit self, block: Block, is_lead_in: Bool = false) {
   }
 
   headings = @headings.map(heading => heading.text)
-  @done.push(Paragraph(text, headings, replace(edit @links, []), replace(edit @notices, [])))
-  if level is some(rank) { @headings.push(Heading { level: rank, text }) }
+  paragraph = Paragraph(text, headings, replace(edit @links, []), replace(edit @notices, []))
+  if level is some(rank) {
+    @headings.push(Heading { level: rank, text: paragraph.content.text })
+  }
+
+  @done.push(paragraph)
+}
+
+// Leaves one space between words, and one newline between lines.
+fn tidied(text: Str) -> Text {
+  lines = text.split_text(outline.line_break).map(line => unicode.words(line).join(" "))
+  unicode.nfc(lines.filter(line => not line.is_empty()).join("\n"))
 }

@@ -67,9 +67,10 @@ fn index_words(rows: [(Role, Str)]) -> Map<Text, Role> {
   roles
 }
 
-pub fn read(text: Str) -> Reading {
+pub fn read(lines: Str) -> Reading {
   var figures = List<Figure>(), pattern = "", copied = 0
-  tokens = tokenize(text)
+  tokens = tokenize(lines)
+  text = lines.replace("\n", " ")
   for run in tokens.split_where(token => token.role is :prose) {
     span = trim_joiners(run)
     kind = kind_of(span) else continue
@@ -106,13 +107,23 @@ fn tokenize(text: Str) -> List<Token> {
   while char_at(text, start) is some(first) {
     end = token_end(text, start, first)
     if not first.is_space() {
-      tokens.push(Token { role: role_of(text, start, end, first), start, end })
+      token = Token { role: role_of(text, start, end, first), start, end }
+      if start > 0 and text[start - 1] == '\n' and not can_follow_break(token.role, first) {
+        tokens.push(Token { role: :prose, start: start - 1, end: start })
+      }
+
+      tokens.push(token)
     }
 
     start = end
   }
 
   tokens
+}
+
+// A figure ends with its line, unless the next one has its unit, such as "a week" or "pounds".
+fn can_follow_break(role: Role, first: Char) -> Bool {
+  role is :joiner | :period | :clock | :money and unicode.is_letter(first)
 }
 
 // A token is a word, a.m or p.m, a number with the punctuation inside it, or any other single
@@ -149,7 +160,7 @@ fn role_of(text: Str, start: Size, end: Size, first: Char) -> Role {
 
   if first == '%' or unicode.category(first) is :currency_symbol { return :money }
   if first is '-' | '−' | '.' {
-    starts_word = start == 0 or text[start - 1] == ' '
+    starts_word = start == 0 or text[start - 1].is_space()
     if starts_word and char_at(text, end) is some(next) and not next.is_space() { return :sign }
     return if first == '-' { :joiner } else { :prose }
   }

@@ -2,6 +2,9 @@
 // before it's cut into paragraphs, so a notice can be a whole section or one amount in a sentence.
 import html
 
+// Stands for <br>. A newline in the HTML itself is only spacing.
+pub const line_break = "\u{2028}"
+
 pub type Piece =
   | text(Text)
   | link(Text)   // as it's written in the page
@@ -191,7 +194,7 @@ fn is_table_part(name: Str) -> Bool {
 fn marks(name: Str) -> (Piece?, Piece?) {
   if block_of(name) is some(block) { return (:open(block), :close(block)) }
   match name {
-    "br" => (:text(" "), none)
+    "br" => (:text(line_break), none)
     "del" | "s" | "strike" => (:open(:struck), :close(:struck))
     "sup" => (:text("^"), none)
     else => (none, none)

@@ -19,7 +19,7 @@ test "only the main content is read, if the page has one" {
 }
 
 test "links, pictures and meaningful formatting are kept" {
-  expect content(`<b>G</b>o <a href="/x">on</a><br><img alt="map">`) == "Go </x>on  map "
+  expect content(`<b>G</b>o <a href="/x">on</a><br><img alt="map">`) == "Go </x>on{line_break} map "
   expect content("<s>£5</s> 10<sup>2</sup>") == "(£5) 10^2"
 }
 

@@ -18,15 +18,21 @@ pub data Paragraph {
   notices: List<Text>,
 }
 
+// A newline in `lines` keeps figures apart, and is otherwise a space.
 pub fn Paragraph.new(
-  take text: Text,
+  lines: Str,
   take headings: List<Text> = [],
   links: [Text] = [],
   take notices: List<Text> = [],
 ) -> Paragraph {
-  reading = figures.read(text)
+  reading = figures.read(lines)
   all_figures = reading.figures + links.map(link => Figure { kind: :link, text: link })
-  content = Content { text, figures: all_figures, pattern: reading.pattern }
+  content = Content {
+    text: lines.replace("\n", " "),
+    figures: all_figures,
+    pattern: reading.pattern,
+  }
+
   Paragraph { content, headings, notices }
 }
 

@@ -159,6 +159,15 @@ test "a revision's links start from its page, and not from the archive" {
   })
 }
 
+test "a notice with a query in its address can be checked" {
+  with_site(() => {
+    Peers.history["/b"] = [`<p data-include="/n?id=5">`]
+    write_file("catalog.json", catalog_json.replace(`"/n": "1"`, `"/n": "1", "/n?id=5": "1"`))
+    publish("/n", "Get £6.")
+    expect check().stdout.count("£5 → £6") == 3
+  })
+}
+
 test "a new base changes where a page's links lead" {
   with_site(() => {
     Peers.history["/b"] = [2026, 2027].map(year => "<base href=/{year}/><a href=form>Apply</a>")

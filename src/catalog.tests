@@ -1,3 +1,5 @@
+import url
+
 fn catalog_with(template: Str, fields: Str) -> Catalog {
   parse(
     `{"revision_address": "TEMPLATE", "translations": [{"language": "cy", "page": "/cy", FIELDS}]}`
@@ -10,6 +12,15 @@ test "a revision's address comes from the template" {
   catalog = catalog_with(`{page}?at={revision}`, `"original": "/a"`)
   expect catalog.path_of(Version { page: "/a" }) == "/a"
   expect catalog.path_of(Version { page: "/a", revision: "1&2" }) == "/a?at=1%262"
+}
+
+test "a revision's address is a URL with the page's own parameters, and its revision" {
+  template = each(`{page}?at={revision}`, `/hanes-tŷ{page}?x=1&at={revision}`)
+  page = each("/a", "/a?id=5", "/a?id=5&part=2")
+  path = catalog_with(template, `"original": "/a"`).path_of(Version { page, revision: "7" })
+  query = url.parse(path)?.query else ""
+  expect url.find_param(query, "at") == "7"
+  expect url.parse_query(page.cut('?').1 else "").all(own => url.parse_query(query).has(own))
 }
 
 test "a revision belongs to its page at its own address, with or without a final slash" {

@@ -1,5 +1,6 @@
 // The editors' record of which revision each translation was made from.
 import json { Json }
+import url
 import ./address { Origin }
 import ./assembly { Edition, Version }
 
@@ -35,7 +36,12 @@ fn is_template(text: Str) -> Bool {
 // Returns the path at which the site serves `version`.
 pub fn Catalog.path_of(self, version: Version) -> Text {
   revision = version.revision else return version.page
-  @revision_address.replace(`{revision}`, revision.percent_encode()).replace(`{page}`, version.page)
+
+  // The template's parameters join the page's own, if it has any.
+  var template = @revision_address.replace(`{revision}`, revision.percent_encode())
+  if version.page.has('?') { template = template.replace(`{page}?`, `{page}&`) }
+  path = template.replace(`{page}`, version.page)
+  url.repair(path) else path
 }
 
 // Returns the page that's served at `found`, which is where a request for `version` ended up.

@@ -14,14 +14,29 @@ SPEC.md is a brief, so these were decided here. The owner may want them otherwis
    get the wrong amount. The number wins: if the same wording stays under the same heading with
    other figures or links, it's marked. Under one heading, a new order is only a move. Likewise, a
    piece of a split paragraph may move, unless the same wording with other figures takes its place.
-   But if the figures are in the headings, or the two paragraphs are worded differently, a swap
-   counts as a move and isn't listed.
+   Any other swap counts as a move, so **the translation is called up to date**. That's so if:
+   - the figures are in the headings, or the two paragraphs are worded differently
+   - "Single" and "Couples" aren't headings, but bold or plain paragraphs, the first rows of two
+     tables, or lead-ins that are each followed by another, such as "You get:".
+
+   If both headings are wholly reworded too, only they are listed. The alternative is to mark any
+   paragraph with a figure that moves, which SPEC.md forbids.
 4. **How do we know that the site sent the revision we asked for?** A site that ignored the request
    and sent today's page would make every translation look up to date. So a revision has to name
-   itself in `<meta name="revision">`, and no other revision, or it counts as unavailable. So
-   does one that's redirected, other than to its own page or by a final slash, since a withdrawn
-   page can't be told from a renamed one. Put a renamed page's new path in the catalog. But if a
-   site answers both with one error page, with status 200 and that revision's name, there's no telling.
+   itself in `<meta name="revision">`, and no other revision, or it counts as unavailable. So does
+   one that's redirected, other than to its own page or by a final slash, since a withdrawn page
+   can't be told from a renamed one. Put a renamed page's new path in the catalog. But if a site
+   answers both with one error page, with status 200 and that revision's name, **it's called up to
+   date**. Telling them apart would take a digest of the source's text in the catalog.
+5. **Does the server paste today's notices into old revisions?** If it does so without
+   `data-include`, both versions have the new text, and **a change to the notice is missed**. The
+   site has to keep either that attribute or the notice as it was.
+6. **Does anything count besides text and links?** These changes **aren't listed**: text being
+   hidden or shown (by `hidden` or a style), a picture's file, where a form is sent, an `<input>`'s
+   label, a tooltip, and anything that a script or a `<template>` draws. Counting them would also
+   list changes that need no translator.
+7. **Should a new claimant with an old amount rank as an amount?** If "Carer £2" goes while
+   "Couple £2" comes, that's listed as wording, since it can't be told from a rewording.
 
 ## Rules that must always hold
 1. I'm never asked to retranslate a paragraph that only moved.
@@ -39,13 +54,13 @@ SPEC.md is a brief, so these were decided here. The owner may want them otherwis
 - Only the text in `<main>` is compared, with any notices outside it. A page with no `<main>` is
   compared whole. A picture's `alt` counts as text. The page's title, the values in form fields and
   a list's automatic numbers don't.
-- A heading, a list item and a table row are each a paragraph. A term, a caption, a summary or a
-  legend is a heading for all that it labels. A lead-in that ends in a colon is one until the next
-  lead-in, or the end of its list.
+- A heading, a list item and a table row are each a paragraph, even a row that lays out a whole page.
+- A term, a caption, a summary or a legend is a heading for all that it labels. A lead-in that ends
+  in a colon is one until the next lead-in or heading, or the end of its list.
 - Links and notices are resolved as a browser would, from the page's `<base>` if it has one. A
   revision's are resolved as if it were at the page's own address.
 - Spacing and formatting aren't changes, except for struck-out and raised text. Striking text out
-  is ranked as wording.
+  is ranked as wording. A soft hyphen counts as text.
 - Splitting or merging paragraphs isn't a change. Reordering the sentences of one paragraph is, and
   so is a break that cuts a figure in two, or the loss of one that kept two figures apart.
 - New and removed paragraphs are on the list, ranked by the figures and links that they hold.

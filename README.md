@@ -79,12 +79,14 @@ The proofs are about runs that finish. One that hits a bug stops with exit code 
 - Every paragraph that didn't only move is in some passage, and a passage is marked exactly when its
   text or its figures differ.
 
-Figures that trade places are each given as often as before, so that they're marked is only tested.
+Nothing is proved about figures that trade places. Some such swaps are marked, which is only tested,
+and others count as moves (NOTES.md, question 3).
 
 **Notices and revisions.**
 - A translation is compared only if its page and every notice within it, however deep, were fetched
   both as they are today and at the revisions that the catalog gives. Otherwise it's unverified.
-- A revision is used only if it names itself, and no other revision.
+- A revision is used only if it names itself, and no other revision, and it's a version of the page
+  that was asked for. Telling which page a redirect led to is only tested.
 - Each version of the page is put together with all the text and links of each of those notices,
   and the translation's changes are those between the two. So a notice's change reaches every page
   that includes it. Finding the notices in HTML, following their addresses, and cutting the result
@@ -101,19 +103,22 @@ Figures that trade places are each given as often as before, so that they're mar
   1 means that all were compared and some had, and 3 that some weren't compared.
 
 **Skipping unchanged pages.** A page is either one that the site has just sent with status 200, or
-the saved copy, when the site has just answered 304 for the same address. The request's headers are
-only tested. The site is trusted to answer truly, and the cache folder to hold what was saved.
+the saved copy, when the site has just answered 304 for the same address. If the copy has no etag,
+the site has also just given the very date that it has. The request's headers are only tested. The
+site is trusted to answer truly, and the cache folder to hold what was saved.
 
 ## What's only tested
-- Reading HTML into paragraphs, and recognizing figures. Generated markup loses no number or link.
+- Reading HTML into paragraphs and headings, and recognizing figures. Generated markup loses no
+  number or link, and reads the same without its optional end tags.
+- Where links lead, which is compared with Python's `urljoin`.
 - Pairing paragraphs through splits and rewording, and catching figures that trade places. Generated
   pages with only a few different values cover those. Pairing is a guess: if "Carer £2" goes while
   "Couple £2" comes, that's listed, but as a change in wording.
 - That every page that's needed gets fetched and is filed under its own version, and that a
   translation is compared when they're all there. The whole command runs against a model of a site
-  whose pages and notices are edited, retranslated and lost, with one cache throughout.
+  whose pages and notices are edited, backdated, retranslated and lost, with one cache throughout.
 - Reading the catalog, redirects, the order of work of one kind, and the rest of the report: its
   layout, counts, headings, reasons and lines of figures.
 
 The tests also run the command with network and disk failures, and the built program against a real
-server: on 5,000 translations (about 2 s), and on a page of 10,000 reworded paragraphs (about 7 s).
+server: on 5,000 translations (about 4 s), and on a page of 10,000 reworded paragraphs (about 9 s).
